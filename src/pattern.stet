@@ -1,0 +1,65 @@
+// Path patterns: which paths one matches, and which of two wins.
+
+// The type of a path parameter.
+pub table Kind | description: Str {
+  int          | "an int"
+  uuid         | "a lower-case uuid"
+  text         | "non-empty text"
+}
+
+// A parameter's name makes no difference to what it matches, so it isn't part of a pattern.
+pub type Segment = literal(Text) | parameter(Kind)
+pub type Pattern = List<Segment>
+
+const longest_int = "-9223372036854775808".size
+const uuid_size = 36
+
+// An int or a uuid has only one spelling. Otherwise /users/01 would get past the literal route
+// /users/1, and reach /users/{id:int} with the same id and other checks.
+pub fn Kind.accepts(self, value: Str) -> Bool {
+  match self {
+    :int => 0 < value.size <= longest_int and is_canonical_int(value)
+    :uuid => value.size == uuid_size and has_uuid_digits(value)
+    :text => value.size > 0
+  }
+}
+
+fn is_canonical_int(value: Str) -> Bool { value.to_int() is some(number) and "{number}" == value }
+
+fn has_uuid_digits(value: Str) -> Bool {
+  for at, byte in value.bytes {
+    fits = if at is 8 | 13 | 18 | 23 { byte == '-' } else { byte is '0'..='9' | 'a'..='f' }
+    if not fits { return false }
+  }
+
+  true
+}
+
+pub fn Segment.accepts(self, value: Str) -> Bool {
+  match self {
+    :literal(word) => word == value
+    :parameter(kind) => kind.accepts(value)
+  }
+}
+
+// Whether the pattern matches the whole of a path, which is given as its decoded segments.
+pub fn matches(pattern: [Segment], path: [Text]) -> Bool {
+  pattern.size == path.size and every at in 0..path.size { pattern[at].accepts(path[at]) }
+}
+
+// Whether `winner` has a literal wherever `loser` has one, and somewhere else too.
+pub fn beats(winner: [Segment], loser: [Segment]) -> Bool {
+  winner.size == loser.size
+    and (every at in 0..winner.size { winner[at] is :literal(_) or loser[at] is :parameter(_) })
+    and any at in 0..winner.size { winner[at] is :literal(_) and loser[at] is :parameter(_) }
+}
+
+// Writes a pattern as in /users/{int}.
+pub fn show(pattern: [Segment]) -> Text {
+  parts = pattern.map(segment => match segment {
+    :literal(word) => word.percent_encode()
+    :parameter(kind) => "\{{kind.name}}"
+  })
+
+  "/" + parts.join("/")
+}
