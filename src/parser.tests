@@ -1,0 +1,73 @@
+fn problem_in(text: Str) -> Text {
+  _ = parse(text) catch e { return "{e.line}: {e.message}" }
+  "none"
+}
+
+test "a route takes its prefix from the groups around it" {
+  file = parse("""
+    group /teams/\{team:uuid} \{  # a comment
+      group \{
+        step load needs team, user provides a,b
+        PUT /caf%C3%A9/\{id:int} -> save needs a, id check owner
+        check member, paid
+      }
+      GET / -> show
+    }
+    GET / -> home
+    """)
+
+  expect file.routes.map(route => route.groups) == [[0, 1, 2], [0, 1], [0]]
+  expect file.routes.map(route => route.title())
+    == [`PUT /teams/{team:uuid}/caf%C3%A9/{id:int}`, `GET /teams/{team:uuid}`, "GET /"]
+  expect file.groups.map(group => group.checks.map(check => check.step))
+    == [[], [], ["member", "paid"]]
+  expect file.steps
+    == [Step { name: "load", needs: ["team", "user"], provides: ["a", "b"], group: 2, line: 3 }]
+
+  save = file.routes[0]
+  expect save.pattern == [:literal("teams"), :parameter(:uuid), :literal("café"), :parameter(:int)]
+  expect save.parameters.map(each_one => (each_one.name, each_one.position))
+    == [("team", 1), ("id", 3)]
+  expect save.handler == "save" and save.needs == ["a", "id"]
+  expect save.checks == [Check { step: "owner", line: 4 }]
+}
+
+test "blank lines, tabs, CR LF and a byte-order mark are fine" {
+  expect parse("").routes.is_empty()
+  expect parse("\u{feff}\r\n\tGET\t/a\t->\tb\t\r\n").routes[0].title() == "GET /a"
+}
+
+test "a malformed statement is reported with its line" {
+  expect problem_in("\nget /a -> b")
+    == "2: expected group, step, check, } or a method such as GET, but found `get`"
+  expect problem_in("GET /a b") == "1: expected -> and a handler, but found `b`"
+  expect problem_in("GET /a ->") == "1: expected the handler's name, but found nothing"
+  expect problem_in("GET /a -> b checks c") == "1: expected the end of the line, but found `checks`"
+  expect problem_in("check a b") == "1: expected the end of the line, but found `b`"
+  expect problem_in("check a,") == "1: expected a step's name, but found nothing"
+  expect problem_in("step 2fa") == "1: expected the step's name, but found `2fa`"
+  expect problem_in("step a needs b, b") == "1: b is listed twice"
+  expect problem_in("GET /a\rb -> c") == "1: this line has a control character"
+}
+
+test "groups have to be balanced" {
+  expect problem_in("group /a") == "1: expected a path or \{, but found nothing"
+  expect problem_in("group /a \{\ngroup \{\n}") == "1: this group is never closed with }"
+  expect problem_in("}") == "1: there's no group for this } to close"
+}
+
+test "a malformed path is reported" {
+  expect problem_in("GET a -> b") == "1: expected a path that starts with /, but found `a`"
+  expect problem_in("GET {each("/a/", "//a")} -> b") == "1: a path can't have // or end with /"
+  expect problem_in("GET /a/.. -> b") == "1: a segment can't be . or .."
+  expect problem_in(`GET /{a:float} -> b`)
+    == "1: expected the type int, uuid or text, but found `float`"
+  expect problem_in("group /\{a:int} \{\nGET /\{a:text} -> b\n}")
+    == "2: this route's whole path has two parameters named a"
+}
+
+test "another router's parameter isn't taken for a literal" {
+  part = each(":id", "<id>", "*", `{id}`, `{id:int}.json`, `{:int}`, "a?b=c")
+  expect problem_in("GET /{part} -> b")
+    == "1: expected a literal segment, or a parameter such as \{id:int}, but found `{part}`"
+}

@@ -1,0 +1,36 @@
+// What a routes file says, with each route's enclosing groups already worked out.
+import ./pattern { Kind, Pattern }
+
+// Group 0 is the whole file.
+pub data Source { groups: List<Group>, steps: List<Step>, routes: List<Route> }
+pub data Group { checks: List<Check> = [] }
+
+// A demand that the step of this name runs before the handler.
+pub data Check { step: Text, line: Int }
+
+pub data Step {
+  name: Text,
+  needs: List<Text>,
+  provides: List<Text>,
+  group: Size,  // Only the routes inside this group can use the step.
+  line: Int,
+}
+
+pub data Route {
+  method: Text,
+  path: Text,  // The whole path as it's written, including the groups' prefixes.
+  pattern: Pattern,
+  parameters: List<Parameter>,
+  groups: List<Size>,   // Every group that the route is inside, outermost first.
+  checks: List<Check>,  // Only the route's own.
+  handler: Text,
+  needs: List<Text>,
+  line: Int,
+}
+
+pub data Parameter { name: Text, kind: Kind, position: Size }
+
+// Something to tell the file's author about one of its lines.
+pub data Problem { line: Int, message: Text }
+
+pub fn Route.title(self) -> Text { "{@method} {@path}" }
