@@ -63,3 +63,10 @@ pub fn show(pattern: [Segment]) -> Text {
 
   "/" + parts.join("/")
 }
+
+// Whether two patterns line up, if their parameters' types are ignored.
+pub spec fn aligned(a: [Segment], b: [Segment]) -> Bool {
+  a.size == b.size and every at in 0..a.size {
+    a[at] is :parameter(_) or b[at] is :parameter(_) or a[at] == b[at]
+  }
+}

@@ -1,0 +1,29 @@
+fn sample() -> Tree {
+  var tree = Tree.new()
+  patterns: List<Pattern> = [
+    [],
+    [:literal("users"), :parameter(:int)],
+    [:literal("users"), :literal("me")],
+    [:literal("users"), :parameter(:uuid)],
+    [:parameter(:text), :literal("feed")],
+  ]
+
+  for id, pattern in patterns { expect tree.add(pattern) == id }
+  tree
+}
+
+test "patterns share nodes, and one that's added twice keeps its id" {
+  var tree = sample()
+  expect tree.add([:literal("users"), :parameter(:uuid)]) == 3
+  expect tree.nodes.size == 6 and tree.patterns.size == 5
+}
+
+test "candidates have the same length, and no literal that disagrees" {
+  tree = sample()
+  expect tree.candidates([]) == [0]
+  expect tree.candidates([:literal("users")]) == []
+  expect tree.candidates([:literal("users"), :literal("me")]) == [2, 1, 3]
+  expect tree.candidates([:literal("users"), :literal("feed")]) == [1, 3, 4]
+  expect tree.candidates([:literal("teams"), :parameter(:text)]) == [4]
+  expect tree.candidates([:parameter(:text), :parameter(:text)]) == [2, 1, 3, 4]
+}
