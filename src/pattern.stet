@@ -70,3 +70,34 @@ pub spec fn aligned(a: [Segment], b: [Segment]) -> Bool {
     a[at] is :parameter(_) or b[at] is :parameter(_) or a[at] == b[at]
   }
 }
+
+// Whether this accepts every value that `other` does. If neither of two segments includes the
+// other, no value suits both.
+pub fn Segment.includes(self, other: Segment) -> Bool {
+  match other {
+    :literal(word) => @accepts(word)
+    :parameter(kind) => self is :parameter(own) and (own == kind or own is :text)
+  }
+}
+
+// Whether some path matches both patterns.
+pub fn overlaps(a: [Segment], b: [Segment]) -> Bool {
+  a.size == b.size and every at in 0..a.size { a[at].includes(b[at]) or b[at].includes(a[at]) }
+}
+
+// The pattern for just the paths that match both.
+pub fn intersection(a: [Segment], b: [Segment]) -> Pattern {
+  require overlaps(a, b)
+
+  List.filled_by(a.size, at => if a[at].includes(b[at]) { b[at] } else { a[at] })
+}
+
+// Whether `third` matches every path that matches both `a` and `b`, and beats them both.
+pub fn settles(third: [Segment], a: [Segment], b: [Segment]) -> Bool {
+  beats(third, a)
+    and beats(third, b)
+    and every at in 0..third.size { third[at].includes(a[at]) or third[at].includes(b[at]) }
+}
+
+// The pattern that only this path matches.
+pub fn exactly(path: [Text]) -> Pattern { path.map(word => :literal(word)) }
