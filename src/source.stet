@@ -32,5 +32,6 @@ pub data Parameter { name: Text, kind: Kind, position: Size }
 
 // Something to tell the file's author about one of its lines.
 pub data Problem { line: Int, message: Text }
+pub data Rejected { problems: List<Problem> }
 
 pub fn Route.title(self) -> Text { "{@method} {@path}" }

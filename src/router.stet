@@ -1,0 +1,105 @@
+// Decides which route a request reaches. The path is chosen first, and only then the method.
+import ./matcher { Matcher, Tie }
+import ./pattern { Segment, beats, intersection, matches }
+import ./source { Problem, Rejected, Route }
+import ./tree { Tree }
+
+// The routes that share one pattern, as each method's position in the list of routes.
+pub type Methods = Map<Text, Size>
+
+pub type Router {
+  pub readonly routes: List<Route>,
+  pub readonly matcher: Matcher,
+  pub readonly methods: List<Methods>,  // By pattern id.
+}
+  claim is_indexed(@routes, @routes.size, @matcher.tree, @methods)
+
+pub type Outcome = found(route: Size) | wrong_method(pattern: Size) | not_found
+
+// Whether the tree and `methods` hold the first `count` routes, and nothing that isn't a route.
+spec fn is_indexed(routes: [Route], count: Int, tree: Tree, methods: [Methods]) -> Bool {
+  0 <= count <= routes.size
+    and methods.size == tree.patterns.size
+    and (every pattern in tree.patterns {
+      any route in routes { route.pattern == pattern }
+    })
+    and (every id in 0..methods.size {
+      every method, at in methods[id] {
+        at < routes.size and routes[at].method == method and routes[at].pattern == tree.patterns[id]
+      }
+    })
+    and every at in 0..count {
+      any id in 0..methods.size { methods[id].get(routes[at].method) == at }
+    }
+}
+
+// Whether the pattern matches the path, and beats every route with another pattern that does.
+pub spec fn wins(pattern: [Segment], routes: [Route], path: [Text]) -> Bool {
+  matches(pattern, path) and every other in routes {
+    if matches(other.pattern, path) { other.pattern == pattern or beats(pattern, other.pattern) }
+  }
+}
+
+// Fails if two routes are the same, or tie.
+pub fn Router.new(routes: [Route]) -> Router {
+  claim if succeeds { result.routes == routes }
+
+  var tree = Tree.new(), methods = List<Methods>(), problems = List<Problem>()
+  for at, route in routes {
+    invariant if problems.is_empty() { is_indexed(routes, at, tree, methods) }
+
+    id = tree.add(route.pattern)
+    if id == methods.size { methods.push(Map()) }
+    if methods[id].get(route.method) is some(earlier) {
+      problems.push(duplicate(route, routes[earlier]))
+    } else {
+      methods[id][route.method] = at
+    }
+  }
+
+  matcher = Matcher.new(tree) catch ties {
+    fail Rejected { problems: problems + ties.all.map(tie => describe_tie(tie, routes, methods)) }
+  }
+
+  if not problems.is_empty() { fail Rejected { problems } }
+  Router { routes, matcher, methods }
+}
+
+fn duplicate(route: Route, earlier: Route) -> Problem {
+  message = "{route.title()} matches the same requests as {earlier.title()} (line {earlier.line})"
+  Problem { line: route.line, message }
+}
+
+fn describe_tie(tie: Tie, routes: [Route], methods: [Methods]) -> Problem {
+  earlier = routes[methods[tie.earlier].value_at(0)]
+  later = routes[methods[tie.later].value_at(0)]
+  both = intersection(earlier.pattern, later.pattern)
+  advice = if beats(both, later.pattern) {
+    "Each has a literal where the other has a parameter. Change one, or add a route for that path"
+  } else {
+    "Neither has a literal to beat the other's parameter, so change one"
+  }
+
+  message = "{later.path} ties with {earlier.path} (line {earlier.line}) on {pattern.show(both)}"
+  Problem { line: later.line, message: "{message}. {advice}" }
+}
+
+pub fn Router.dispatch(self, method: Str, path: [Text]) -> Outcome {
+  claim (result is :not_found) == every route in @routes { not matches(route.pattern, path) }
+
+  // The route that's found has the method and the winning path, and no other route has both.
+  claim if result is :found(at) {
+    at < @routes.size and @routes[at].method == method and wins(@routes[at].pattern, @routes, path)
+  }
+
+  claim every at, route in @routes {
+    if route.method == method and wins(route.pattern, @routes, path) { result == :found(at) }
+  }
+
+  id = @matcher.winner(path) else return :not_found
+  at = @methods[id].get(method) else return :wrong_method(id)
+  :found(at)
+}
+
+// The methods that a pattern has routes for, as in an Allow header.
+pub fn Router.allowed(self, pattern: Size) -> List<Text> { @methods[pattern].keys().sorted() }

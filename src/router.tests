@@ -1,0 +1,152 @@
+import ./parser
+
+fn router_of(lines: [Str]) -> Router { Router.new(parser.parse(lines.join("\n")).routes) }
+
+fn problems_in(lines: [Str]) -> List<Text> {
+  _ = router_of(lines) catch e {
+    return match e {
+      Rejected(rejected) => rejected.problems.map(problem => "{problem.line}: {problem.message}")
+      Problem(problem) => panic("the test's routes don't parse: {problem.line}")
+    }
+  }
+
+  []
+}
+
+test "an unknown path isn't an unsupported method" {
+  router = router_of([`PUT /u/{id:int} -> save`, `GET /u/{number:int} -> show`])
+  expect router.dispatch("GET", ["u", "1"]) == :found(1)
+  expect router.dispatch(each("POST", "HEAD", "get"), ["u", "1"]) == :wrong_method(0)
+  expect router.allowed(0) == ["GET", "PUT"]
+  expect router.dispatch("GET", ["u", "ann"]) == :not_found
+  expect router.dispatch("GET", ["u"]) == :not_found
+  expect router_of([]).dispatch("GET", []) == :not_found
+}
+
+test "a literal path without the method doesn't fall back on a parameter" {
+  router = router_of(["GET /u/me -> me", `DELETE /u/{name:text} -> delete`])
+  expect router.dispatch("DELETE", ["u", "me"]) == :wrong_method(0)
+  expect router.dispatch("DELETE", ["u", "ann"]) == :found(1)
+}
+
+test "a duplicate is rejected, however it's spelled" {
+  expect problems_in([`GET /a/{x:int} -> one`, `GET /%61/{y:int} -> two`])
+    == [`2: GET /%61/{y:int} matches the same requests as GET /a/{x:int} (line 1)`]
+}
+
+test "a tie names both routes, and the paths that they share" {
+  expect problems_in([`GET /a/{x:int} -> one`, `PUT /a/{y:text} -> two`]) == [
+    `2: /a/{y:text} ties with /a/{x:int} (line 1) on /a/{int}. `
+      + "Neither has a literal to beat the other's parameter, so change one",
+  ]
+  expect problems_in([`GET /a/{x:text} -> one`, `GET /{y:text}/b -> two`]) == [
+    `2: /{y:text}/b ties with /a/{x:text} (line 1) on /a/b. `
+      + "Each has a literal where the other has a parameter. "
+      + "Change one, or add a route for that path",
+  ]
+}
+
+// The model below is written from the spec's words. It uses nothing of the router's, and finds ties
+// by trying every request in a small world.
+const an_id = "123e4567-e89b-12d3-a456-426614174000"
+
+table Piece | written: Str | is_literal: Bool {
+  a         | "a"          | true
+  one       | "1"          | true
+  int       | `{@:int}`    | false
+  uuid      | `{@:uuid}`   | false
+  text      | `{@:text}`   | false
+}
+
+table Value | text: Str {
+  a         | "a"
+  one       | "1"
+  two       | "2"
+  id        | an_id
+  other     | "other"
+}
+
+table fits(piece: Piece, value: Value) -> Bool {
+  :a    | :a           => true
+  :one  | :one         => true
+  :int  | :one or :two => true
+  :uuid | :id          => true
+  :text | _            => true
+  _     | _            => false
+}
+
+fn sequences<T: Copy + Owned>(items: [T], size: Int) -> List<List<T>> {
+  var all: List<List<T>> = [[]]
+  for _ in 0..size {
+    all = all.flat_map(start => items.map(item => start + [item]))
+  }
+
+  all
+}
+
+type Expected = reaches(Int) | nothing | tie
+
+fn model(routes: [List<Piece>], request: [Value]) -> Expected {
+  var matching = List<Int>()
+  for at, route in routes {
+    if route.size == request.size and every i in 0..route.size { fits(route[i], request[i]) } {
+      matching.push(at)
+    }
+  }
+
+  if matching.is_empty() { return :nothing }
+
+  // The winner never offers a parameter where another match offers a literal.
+  unbeaten = matching.filter(at => matching.all(other => every i in 0..request.size {
+    routes[at][i].is_literal or not routes[other][i].is_literal
+  }))
+
+  if unbeaten is [winner] { :reaches(winner) } else { :tie }
+}
+
+// Returns whether the routes were accepted.
+fn compare_with_model(routes: [List<Piece>], requests: [List<Value>]) -> Bool {
+  var text = ""
+  for route in routes {
+    parts = List.filled_by(route.size, i => route[i].written.replace("@", "p{i}"))
+    text.add("GET /{parts.join("/")} -> handler\n")
+  }
+
+  has_tie = requests.any(request => model(routes, request) is :tie)
+  parsed = parser.parse(text)
+  router = Router.new(parsed.routes) catch _ {
+    expect has_tie
+    return false
+  }
+
+  expect not has_tie
+  for request in requests {
+    outcome = router.dispatch("GET", request.map(value => "{value.text}"))
+    expected = model(routes, request)
+    expect outcome == if expected is :reaches(at) { Outcome.found(at) } else { Outcome.not_found }
+  }
+
+  true
+}
+
+test "every set of three two-segment routes acts as the model does" {
+  patterns = sequences(Piece.all, 2)
+  requests = sequences(Value.all, 2)
+  for i in 0..patterns.size {
+    for j in 0..=i {
+      for k in 0..patterns.size {
+        _ = compare_with_model([patterns[i], patterns[k], patterns[j]], requests)
+      }
+    }
+  }
+}
+
+// A route that makes a tie is dropped again, so that large sets are accepted too.
+test "a growing set of routes acts as the model does" (drawn: List<(Piece, Piece, Piece?)>) {
+  requests = sequences(Value.all, 2) + sequences(Value.all, 3)
+  var routes = List<List<Piece>>()
+  for (first, second, third) in drawn {
+    routes.push(if third is some(last) { [first, second, last] } else { [first, second] })
+    if not compare_with_model(routes, requests) { _ = routes.pop() }
+  }
+}
