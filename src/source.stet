@@ -35,3 +35,7 @@ pub data Problem { line: Int, message: Text }
 pub data Rejected { problems: List<Problem> }
 
 pub fn Route.title(self) -> Text { "{@method} {@path}" }
+
+pub fn Route.has_parameter(self, name: Str) -> Bool {
+  @parameters.any(parameter => parameter.name == name)
+}

@@ -1,0 +1,92 @@
+// Finds the step that a check names, and the source of a value, as seen from one route.
+import ./source { Check, Problem, Rejected, Route, Step }
+
+// A step's id is its position in `steps`.
+pub type Catalog {
+  pub readonly steps: List<Step>,
+  by_name: Map<Text, Size>,
+  providers: Map<(Size, Text), List<Size>>,  // By the step's group and the value's name.
+}
+  claim every name, id in @by_name { id < @steps.size and @steps[id].name == name }
+  claim every key, ids in @providers {
+    every id in ids { id < @steps.size and @steps[id].provides.has(key.1) }
+  }
+
+pub type Origin = parameter | step(Size)
+
+// Fails if two steps have the same name, which would make them one function in the printed code.
+pub fn Catalog.new(steps: [Step]) -> Catalog {
+  claim if succeeds { result.steps == steps }
+
+  var by_name = Map<Text, Size>(), problems = List<Problem>()
+  var providers = Map<(Size, Text), List<Size>>()
+  for id, step in steps {
+    if by_name.get(step.name) is some(earlier) {
+      message = "there's already a step named {step.name} (line {steps[earlier].line})"
+      problems.push(Problem { line: step.line, message })
+    } else {
+      by_name[step.name] = id
+    }
+
+    for value in step.provides { providers.get_or_insert((step.group, value), []).push(id) }
+  }
+
+  if not problems.is_empty() { fail Rejected { problems } }
+  Catalog { steps, by_name, providers }
+}
+
+pub fn Catalog.has_step(self, name: Str) -> Bool { @by_name.has(name) }
+
+pub fn Catalog.step_for(self, check: Check, route: Route) -> Size {
+  claim if succeeds { result < @steps.size and @steps[result].name == check.step }
+
+  id = @by_name.get(check.step)
+    else fail Problem { line: check.line, message: "there's no step named {check.step}" }
+
+  if not route.groups.has(@steps[id].group) {
+    message = "{@describe(id)} can only be used inside the group that declares it"
+    fail Problem { line: check.line, message }
+  }
+
+  id
+}
+
+// A value needs exactly one origin. If an inner step could hide an outer one, a check might approve
+// of one `user` while the handler was given another.
+pub fn Catalog.origin(self, value: Str, route: Route, needed_by: Str) -> Origin {
+  claim if succeeds {
+    match result {
+      :parameter => route.has_parameter(value)
+      :step(id) => id < @steps.size and @steps[id].provides.has(value)
+    }
+  }
+
+  ids = @visible_providers(value, route)
+  is_parameter = route.has_parameter(value)
+  if is_parameter and ids.is_empty() { return :parameter }
+  if not is_parameter and ids is [id] { return :step(id) }
+
+  var origins = ids.map(id => @describe(id))
+  if is_parameter { origins.insert(0, "the path") }
+  trouble = if origins.is_empty() {
+    "neither the path nor a step in the route's groups provides it"
+  } else {
+    "it's provided by {origins.join(" and by ")}"
+  }
+
+  message = "in {route.title()}, {needed_by} needs {value}, but {trouble}"
+  fail Problem { line: route.line, message }
+}
+
+fn Catalog.visible_providers(self, value: Str, route: Route) -> List<Size> {
+  claim every id in result { id < @steps.size and @steps[id].provides.has(value) }
+
+  var ids = List<Size>()
+  for group in route.groups {
+    if @providers.get((group, value)) is some(found) { ids.extend(found) }
+  }
+
+  ids
+}
+
+fn Catalog.describe(self, id: Size) -> Text { "{@steps[id].name} (line {@steps[id].line})" }
