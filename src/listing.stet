@@ -1,7 +1,13 @@
-// The output of `routec list`.
+// The output of `routec list`: each endpoint, with its steps and then its handler.
 import unicode
-import ./source { Source }
+import ./compiler { Program }
 
-pub fn list(file: Source) -> Text {
-  unicode.format_table(file.routes.map(route => [route.method, route.path, route.handler]), [])
+pub fn list(program: Program) -> Text {
+  var rows = List<List<Text>>()
+  for at, route in program.router.routes {
+    calls = program.plans[at].map(id => program.steps[id].name) + [route.handler]
+    rows.push([route.method, route.path, calls.join(" -> ")])
+  }
+
+  unicode.format_table(rows, [])
 }

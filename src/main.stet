@@ -1,6 +1,7 @@
 // The routec command. It reads a routes file, and prints what the other modules make of it.
 import cli
 import io
+import ./compiler
 import ./listing
 import ./parser
 import ./source { Problem }
@@ -9,7 +10,7 @@ import ./source { Problem }
 data Options { command: Command }
 
 type Command =
-  | list(file: cli.File)  // check the routes, and list each endpoint
+  | list(file: cli.File)  // check the routes, and list each endpoint's steps
 
 Options is cli.Cli { command as "COMMAND" }
 
@@ -30,7 +31,13 @@ fn main() -> u8 {
     return exit_rejected
   }
 
-  io.with_stdout(add => add(listing.list(parsed))) catch e {
+  program = compiler.compile(parsed) catch rejected {
+    for problem in rejected.problems { report_problem(file, "error", problem) }
+    return exit_rejected
+  }
+
+  for warning in program.warnings() { report_problem(file, "warning", warning) }
+  io.with_stdout(add => add(listing.list(program))) catch e {
     return io.report(exit_output_lost, "routec: the output is incomplete: {e}")
   }
 

@@ -12,6 +12,45 @@ test "list shows each endpoint's whole path" with scenarios {
   })
 }
 
+test "a group's check guards all that's inside it, and nothing else" with scenarios {
+  routes = """
+    step admin needs user
+    step sign_in provides user
+    group /admin \{
+      group /a \{
+        GET /b -> deep
+      }
+      check admin
+    }
+    GET /admin/login -> login
+    """
+
+  stdout = "GET  /admin/a/b    sign_in -> admin -> deep\nGET  /admin/login  login\n"
+  with_routes(routes, () => { expect run_command("list app") == CommandResult { stdout } })
+}
+
+test "each problem is reported once, in the file's order" with scenarios {
+  with_routes("GET /a -> a\nGET /a -> b\ncheck typo\nstep c\nGET /c -> c", () => {
+    stderr = """
+      app:2: error: GET /a matches the same requests as GET /a (line 1)
+      app:3: error: there's no step named typo
+      app:5: error: c is a step, so it can't be a handler too
+
+      """
+
+    expect run_command("list app") == CommandResult { exit_code: 1, stderr }
+  })
+}
+
+test "a step that never runs gets a warning" with scenarios {
+  with_routes("step admin\nGET / -> home", () => {
+    expect run_command("list app") == CommandResult {
+      stdout: "GET  /  home\n",
+      stderr: "app:1: warning: admin never runs, since no route checks it or needs what it provides\n",
+    }
+  })
+}
+
 test "a syntax error exits with 1" with scenarios {
   with_routes("GET /a -> b\n}", () => {
     stderr = "app:2: error: there's no group for this } to close\n"

@@ -1,0 +1,88 @@
+// Compiles a parsed file into a router, and a plan for each of its routes.
+import ./catalog { Catalog }
+import ./plan { Plan, plan_for, prepares }
+import ./router { Router }
+import ./source { Group, Problem, Rejected, Route, Source, Step }
+
+pub type Program {
+  pub readonly router: Router,
+  pub readonly groups: List<Group>,
+  pub readonly steps: List<Step>,
+  pub readonly plans: List<Plan>,  // One for each of the router's routes.
+}
+  claim are_prepared(@router.routes, @plans, @groups, @steps)
+
+spec fn are_prepared(routes: [Route], plans: [Plan], groups: [Group], steps: [Step]) -> Bool {
+  plans.size == routes.size
+    and every at, plan in plans { prepares(plan, routes[at], groups, steps) }
+}
+
+// Fails with the problems of both the paths and the steps, in the order of their lines.
+pub fn compile(file: Source) -> Program {
+  claim if succeeds {
+    result.router.routes == file.routes
+      and result.groups == file.groups
+      and result.steps == file.steps
+  }
+
+  var problems = List<Problem>()
+  plans: List<Plan>? = plan_all(file) catch e {
+    problems.extend(e.problems)
+    none
+  }
+
+  router: Router? = Router.new(file.routes) catch e {
+    problems.extend(e.problems)
+    none
+  }
+
+  if plans is some(all_plans) and router is some(valid) {
+    return Program { router: valid, groups: file.groups, steps: file.steps, plans: all_plans }
+  }
+
+  // Every route in a group runs into the same bad check, which only has to be reported once.
+  fail Rejected { problems: Set.of(problems).keys().sorted_by(problem => problem.line) }
+}
+
+fn plan_all(file: Source) -> List<Plan> {
+  claim if succeeds { are_prepared(file.routes, result, file.groups, file.steps) }
+
+  catalog = Catalog.new(file.steps)
+  var plans = List<Plan>(), problems = List<Problem>()
+  for at, route in file.routes {
+    invariant if problems.is_empty() {
+      are_prepared(file.routes[..at], plans, file.groups, file.steps)
+    }
+
+    if catalog.has_step(route.handler) {
+      message = "{route.handler} is a step, so it can't be a handler too"
+      problems.push(Problem { line: route.line, message })
+    }
+
+    plan = plan_for(route, file.groups, catalog) catch problem {
+      problems.push(problem)
+      continue
+    }
+
+    plans.push(plan)
+  }
+
+  if not problems.is_empty() { fail Rejected { problems } }
+  plans
+}
+
+// A step that never runs is often a check that its author declared, and forgot to apply.
+pub fn Program.warnings(self) -> List<Problem> {
+  var is_used = List.filled(@steps.size, false), warnings = List<Problem>()
+  for plan in @plans {
+    for id in plan { is_used[id] = true }
+  }
+
+  for id, step in @steps {
+    if is_used[id] { continue }
+    message = "{step.name} never runs, since no route checks it or needs what it provides"
+    warnings.push(Problem { line: step.line, message })
+  }
+
+  warnings
+}
