@@ -1,45 +1,81 @@
 // The routec command. It reads a routes file, and prints what the other modules make of it.
 import cli
 import io
-import ./compiler
+import ./compiler { Program }
 import ./listing
 import ./parser
-import ./source { Problem }
+import ./source { Problem, Rejected }
+import ./tracer { Request }
 
 // Compiles nested routes into one matching tree, and a sequence of steps for each endpoint.
 data Options { command: Command }
 
 type Command =
   | list(file: cli.File)  // check the routes, and list each endpoint's steps
+  // follow METHOD PATH, or each line of standard input
+  | trace(file: cli.File, request: List<Text>)
 
 Options is cli.Cli { command as "COMMAND" }
+
+// The run is over, and the user has been told why.
+type Exit { code: u8 }
 
 const exit_rejected: u8 = 1
 const exit_bad_input: u8 = 2
 const exit_output_lost: u8 = 3
 
-fn report_problem(file: cli.File, severity: Str, problem: Problem) {
-  io.print_error("{file.text()}:{problem.line}: {severity}: {problem.message}")
+fn report_problems(file: cli.File, severity: Str, problems: [Problem]) {
+  for problem in problems {
+    io.print_error("{file.text()}:{problem.line}: {severity}: {problem.message}")
+  }
+}
+
+fn load(file: cli.File) -> Program {
+  program = compiler.compile(parser.parse(io.read_text(file.path()))) catch e {
+    match e {
+      io.Error(error) => fail Exit { code: io.report(exit_bad_input, "routec: {error}") }
+      Problem(problem) => report_problems(file, "error", [problem])
+      Rejected(rejected) => report_problems(file, "error", rejected.problems)
+    }
+
+    fail Exit { code: exit_rejected }
+  }
+
+  report_problems(file, "warning", program.warnings())
+  program
+}
+
+fn read_requests(words: [Text]) -> List<Request> {
+  text = if words.is_empty() { read_input() } else { words.join(" ") }
+  tracer.parse_requests(text) catch e {
+    fail Exit {
+      code: io.report(exit_bad_input, "routec: expected a method and a path, but found {e.text}"),
+    }
+  }
+}
+
+fn read_input() -> Text {
+  bytes = io.read_stdin() catch e { fail Exit { code: io.report(exit_bad_input, "routec: {e}") } }
+  bytes.into_text()
+    else fail Exit { code: io.report(exit_bad_input, "routec: standard input isn't UTF-8") }
+}
+
+fn run(command: Command) {
+  output = match command {
+    :list(file) => listing.list(load(file))
+    :trace(file, words) => {
+      program = load(file)
+      read_requests(words).map(request => tracer.explain(program, request)).join("\n")
+    }
+  }
+
+  io.with_stdout(add => add(output)) catch e {
+    fail Exit { code: io.report(exit_output_lost, "routec: the output is incomplete: {e}") }
+  }
 }
 
 fn main() -> u8 {
   options = cli.read<Options>("routec") catch e { return cli.report(e) }
-  :list(file) = options.command
-  text = io.read_text(file.path()) catch e { return io.report(exit_bad_input, "routec: {e}") }
-  parsed = parser.parse(text) catch problem {
-    report_problem(file, "error", problem)
-    return exit_rejected
-  }
-
-  program = compiler.compile(parsed) catch rejected {
-    for problem in rejected.problems { report_problem(file, "error", problem) }
-    return exit_rejected
-  }
-
-  for warning in program.warnings() { report_problem(file, "warning", warning) }
-  io.with_stdout(add => add(listing.list(program))) catch e {
-    return io.report(exit_output_lost, "routec: the output is incomplete: {e}")
-  }
-
+  run(options.command) catch exit { return exit.code }
   0
 }

@@ -103,3 +103,8 @@ pub fn Router.dispatch(self, method: Str, path: [Text]) -> Outcome {
 
 // The methods that a pattern has routes for, as in an Allow header.
 pub fn Router.allowed(self, pattern: Size) -> List<Text> { @methods[pattern].keys().sorted() }
+
+// The first route in the file that has this pattern, which stands for it in messages.
+pub fn Router.first_route(self, pattern: Size) -> read Route {
+  @routes[@methods[pattern].value_at(0)]
+}

@@ -1,0 +1,114 @@
+// The output of `routec trace`: where a sample request goes, and why.
+import printf
+import unicode
+import ./compiler { Program }
+import ./pattern { exactly }
+import ./plan { checks_on }
+import ./source { Route }
+import ./target
+
+pub data Request { method: Text, target: Text }
+pub data BadRequestLine { text: Text }
+
+// What kind of fact it is, what it's about, and the details.
+type Row = List<Text>
+
+// Reads lines such as `GET /users/7`, and skips blank lines and comments.
+pub fn parse_requests(text: Str) -> List<Request> {
+  var requests = List<Request>()
+  for line in text.lines() {
+    match line.words().list() {
+      [] => {}
+      [first, ..] if first.starts_with("#") => {}
+      [method, target] => requests.push(Request { method, target })
+      else => fail BadRequestLine { text: line }
+    }
+  }
+
+  requests
+}
+
+pub fn explain(program: Program, request: Request) -> Text {
+  (verdict, rows) = follow(program, request)
+  headline = printf.replace_control_chars("{request.method} {request.target} -> {verdict}")
+  details = unicode.format_table(rows, []).lines().map(line => "  {line}\n")
+  "{headline}\n{details.join("")}"
+}
+
+fn follow(program: Program, request: Request) -> (Text, List<Row>) {
+  path = target.segments(request.target) catch e {
+    return ("400 malformed path", [["because", e.message]])
+  }
+
+  router = program.router
+  match router.dispatch(request.method, path) {
+    :not_found => ("404 unknown path", rival_rows(program, path, none))
+    :wrong_method(id) => {
+      allowed = router.allowed(id).join(", ")
+      winner = router.first_route(id)
+      rows: List<Row> = [["path", winner.path, "line {winner.line}"]]
+      ("405 unsupported method (allowed: {allowed})", rows + rival_rows(program, path, winner))
+    }
+    :found(at) => {
+      route = router.routes[at]
+      var rows: List<Row> = [["route", route.path, "line {route.line}"]]
+      rows += rival_rows(program, path, route)
+      for parameter in route.parameters {
+        rows.push(["param", parameter.name, "= {path[parameter.position]}"])
+      }
+
+      rows += step_rows(program, at)
+      rows.push(
+        if route.needs.is_empty() {
+          ["handler", route.handler]
+        } else {
+          ["handler", route.handler, "gets {route.needs.join(", ")}"]
+        }
+      )
+
+      (route.handler, rows)
+    }
+  }
+}
+
+// The paths that the winner beat, and those that only missed by a parameter's type.
+fn rival_rows(program: Program, path: [Text], winner: Route?) -> List<Row> {
+  var rows = List<Row>()
+  for id in program.router.matcher.tree.candidates(exactly(path)) {
+    rival = program.router.first_route(id)
+    if rival.parameters.first_where(one => not one.kind.accepts(path[one.position])) is some(miss) {
+      reason = "\"{path[miss.position]}\" isn't {miss.kind.description}"
+      rows.push(["misses", rival.path, "line {rival.line}: {reason}"])
+    } else if winner is some(best) and best.pattern != rival.pattern {
+      rows.push(["beats", rival.path, "line {rival.line}: a literal beats a parameter"])
+    }
+  }
+
+  rows
+}
+
+// Each step, with the reason that it's in the plan.
+fn step_rows(program: Program, at: Size) -> List<Row> {
+  route = program.router.routes[at]
+  steps = program.plans[at].map(id => program.steps[id])
+
+  var check_lines = Map<Text, Int>(), first_users = Map<Text, Text>()
+  for check in reverse checks_on(route, program.groups) { check_lines[check.step] = check.line }
+  for need in route.needs { first_users[need] = route.handler }
+  for step in reverse steps {
+    for need in step.needs { first_users[need] = step.name }
+  }
+
+  var rows = List<Row>()
+  for step in steps {
+    var reasons = List<Text>()
+    if check_lines.get(step.name) is some(line) { reasons.push("checked on line {line}") }
+    for value in step.provides {
+      if first_users.get(value) is some(user) { reasons.push("provides {value} for {user}") }
+    }
+
+    rows.push(["step", step.name, reasons.join(", ")])
+  }
+
+  rows
+}

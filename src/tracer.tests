@@ -1,0 +1,49 @@
+import ./parser
+
+const example: [u8] = embed "../examples/projects.routes"
+
+fn traced(method: Str, target_text: Str) -> Text {
+  program = compiler.compile(parser.parse(example.utf8_lossy()))
+  explain(program, Request { method, target: target_text }).trim_end()
+}
+
+test "a trace says why each step runs" {
+  expect traced("DELETE", "/api/projects/7?force") == """
+    DELETE /api/projects/7?force -> delete_project
+      route    /api/projects/\{project_id:int}  line 25
+      param    project_id                      = 7
+      step     rate_limit                      checked on line 10
+      step     read_session                    provides session for session_user
+      step     session_user                    provides user for require_member
+      step     load_project                    provides project for require_member
+      step     require_member                  checked on line 22, provides role for require_owner
+      step     require_owner                   checked on line 25
+      handler  delete_project                  gets project
+    """
+}
+
+test "an unsupported method shows the path that won, and the one that lost" {
+  expect traced("DELETE", "/api/users/me") == """
+    DELETE /api/users/me -> 405 unsupported method (allowed: GET)
+      path   /api/users/me           line 17
+      beats  /api/users/\{name:text}  line 18: a literal beats a parameter
+    """
+}
+
+test "an unknown path shows the routes that only missed by a type" {
+  expect traced("GET", "/api") == "GET /api -> 404 unknown path"
+  expect traced("GET", "/api/projects/seven") == """
+    GET /api/projects/seven -> 404 unknown path
+      misses  /api/projects/\{project_id:int}  line 24: "seven" isn't an int
+    """
+}
+
+test "a malformed path is neither" {
+  expect traced("GET", "/api/users/..")
+    == "GET /api/users/.. -> 400 malformed path\n  because  a segment can't be . or .."
+}
+
+test "a request can't forge a line of the trace, or control the terminal" {
+  output = traced("GET", "/api/users/a%0A%1B\u{1b}")
+  expect output.lines().size == 5 and not output.has(0x1b)
+}
