@@ -4,6 +4,7 @@ import io
 import ./compiler { Program }
 import ./listing
 import ./parser
+import ./python
 import ./source { Problem, Rejected }
 import ./tracer { Request }
 
@@ -13,6 +14,7 @@ data Options { command: Command }
 type Command =
   | list(file: cli.File)  // check the routes, and list each endpoint's steps
   // follow METHOD PATH, or each line of standard input
+  | code(file: cli.File)  // print the dispatch code, in Python
   | trace(file: cli.File, request: List<Text>)
 
 Options is cli.Cli { command as "COMMAND" }
@@ -63,6 +65,7 @@ fn read_input() -> Text {
 fn run(command: Command) {
   output = match command {
     :list(file) => listing.list(load(file))
+    :code(file) => python.module_for(load(file))
     :trace(file, words) => {
       program = load(file)
       read_requests(words).map(request => tracer.explain(program, request)).join("\n")

@@ -1,0 +1,171 @@
+// The output of `routec code`: the matching tree and each endpoint's steps, as a Python module.
+import ./compiler { Program }
+import ./pattern { Kind }
+import ./router { Router }
+import ./source { Route, Step }
+import ./tree
+
+// The part that's the same for every routes file.
+const runtime: [u8] = embed "runtime.py"
+
+// Python allows only 100 levels of indentation, so a deeper tree goes on in another function.
+const levels_per_function = 40
+
+const keywords: Set<Text> = Set.of(
+  """
+    False None True and as assert async await break class continue def del elif else except finally
+    for from global if import in is lambda nonlocal not or pass raise return try while with yield
+    """.words()
+    .map(word => "{word}")
+)
+
+// The names that an endpoint's function uses for itself. Its helpers' names start with _, which no
+// name in a routes file does.
+const own_names: Set<Text> = Set.of(["app", "int", "request", "segments"])
+
+// A node, and the number of segments that lead to it.
+type Subtree { node: Size, depth: Size }
+
+pub fn module_for(program: Program) -> Text {
+  var code = runtime.utf8_lossy()
+  write_tree(edit code, program.router)
+  for at, route in program.router.routes {
+    write_endpoint(edit code, route, program.plans[at].map(id => program.steps[id]))
+  }
+
+  code
+}
+
+fn write_tree(edit code: Text, router: Router) {
+  var pending: List<Subtree> = [Subtree { node: tree.root, depth: 0 }]
+  while pending.pop() is some(subtree) {
+    code.add("\n\ndef {match_function(subtree.node)}(segments, count):\n")
+    write_node(edit code, router, subtree, 1, edit pending)
+    code.add("    return None\n")
+  }
+}
+
+// Literals come before the parameter, and a branch that finds nothing falls through to the next. So
+// the first pattern that matches is the one that beats all others.
+fn write_node(
+  edit code: Text,
+  router: Router,
+  subtree: Subtree,
+  level: Size,
+  edit pending: List<Subtree>,
+) {
+  Subtree { node, depth } = subtree
+  indent = "    ".repeat(level)
+  if level > levels_per_function {
+    pending.push(subtree)
+    code.add("{indent}if methods := {match_function(node)}(segments, count):\n")
+    code.add("{indent}    return methods\n")
+    return
+  }
+
+  branches = router.matcher.tree.nodes[node]
+  for id in branches.ends { write_end(edit code, router, id, indent) }
+  for word, child in branches.literals {
+    code.add("{indent}if count > {depth} and segments[{depth}] == {quoted(word)}:\n")
+    write_node(
+      edit code,
+      router,
+      Subtree { node: child, depth: depth + 1 },
+      level + 1,
+      edit pending,
+    )
+  }
+
+  if branches.parameter is some(child) {
+    code.add("{indent}if count > {depth}:  # segments[{depth}] as a parameter\n")
+    write_node(
+      edit code,
+      router,
+      Subtree { node: child, depth: depth + 1 },
+      level + 1,
+      edit pending,
+    )
+  }
+}
+
+fn write_end(edit code: Text, router: Router, id: Size, indent: Str) {
+  route = router.first_route(id)
+  var tests: List<Text> = ["count == {route.pattern.size}"]
+  for parameter in route.parameters {
+    tests.push("_is_{parameter.kind.name}(segments[{parameter.position}])")
+  }
+
+  entries = router.methods[id].map((method, at) => {
+    "{quoted(method)}: {endpoint_function(router.routes[at])}"
+  })
+
+  code.add("{indent}if {tests.join(" and ")}:  # {route.path}\n")
+  code.add("{indent}    return \{{entries.join(", ")}}\n")
+}
+
+fn write_endpoint(edit code: Text, route: Route, steps: [Step]) {
+  code.add("\n\ndef {endpoint_function(route)}(app, request, segments):\n")
+  code.add("    # {route.title()}\n")
+  for parameter in route.parameters {
+    value = converted(parameter.kind, "segments[{parameter.position}]")
+    code.add("    {variable(parameter.name)} = {value}\n")
+  }
+
+  for step in steps {
+    made = call(step.name, step.needs)
+    targets = step.provides.map(value => variable(value)).join(", ")
+    code.add(
+      if targets.is_empty() {
+        "    _expect_none({made})\n"
+      } else {
+        "    {targets} = _expect_value({made})\n"
+      }
+    )
+  }
+
+  code.add("    return {call(route.handler, route.needs)}\n")
+}
+
+fn converted(kind: Kind, segment: Str) -> Text {
+  match kind {
+    :int => "int({segment})"
+    :uuid => "_UUID({segment})"
+    :text => segment
+  }
+}
+
+fn call(name: Str, needs: [Text]) -> Text {
+  arguments = needs.map(value => ", {variable(value)}").join("")
+  "app.{function(name)}(request{arguments})"
+}
+
+fn match_function(node: Size) -> Text {
+  if node == tree.root { "_match" } else { "_match_{node}" }
+}
+
+// Several routes may share a handler, but never a line.
+fn endpoint_function(route: Route) -> Text { "_{route.handler}_line_{route.line}" }
+
+// `class` becomes `class_`, so `class_` has to become `class__` to stay apart from it.
+fn function(name: Str) -> Text {
+  if keywords.has(name.trim_end_chars("_")) { "{name}_" } else { name }
+}
+
+fn variable(name: Str) -> Text {
+  if own_names.has(name.trim_end_chars("_")) { "{name}_" } else { function(name) }
+}
+
+fn quoted(text: Str) -> Text {
+  var literal = "\""
+  for char in text.chars {
+    if char is '"' | '\\' {
+      literal.add("\\{char}")
+    } else if char is ' '..='~' {
+      literal.push_char(char)
+    } else {
+      literal.add("\\U{Int(char).hex(8)}")
+    }
+  }
+
+  literal + "\""
+}

@@ -1,0 +1,76 @@
+# Generated by routec. Edit the routes file, and not this one.
+#
+# Call dispatch(app, method, target, request). Each step and handler is a plain function of `app`,
+# which is given the request and then the values that it needs. A step returns what it provides, as
+# a tuple if there are several values, and refuses the request by raising an exception.
+import inspect as _inspect
+import re as _re
+from urllib.parse import unquote_to_bytes as _unquote
+from uuid import UUID as _UUID
+
+
+class MalformedPath(Exception):
+    status = 400
+
+
+class UnknownPath(Exception):
+    status = 404
+
+
+class UnsupportedMethod(Exception):
+    status = 405
+
+    def __init__(self, allowed):
+        super().__init__(allowed)
+        self.allowed = allowed
+
+
+def dispatch(app, method, target, request=None):
+    """Runs the steps and the handler for a target that's still percent-encoded."""
+    segments = _split(target)
+    methods = _match(segments, len(segments))
+    if methods is None:
+        raise UnknownPath(target)
+    if method not in methods:
+        raise UnsupportedMethod(sorted(methods))
+    return methods[method](app, request, segments)
+
+
+def _split(target):
+    path = target.partition("?")[0].partition("#")[0]
+    if not path.startswith("/") or _re.search("%(?![0-9A-Fa-f]{2})", path):
+        raise MalformedPath(target)
+    if path == "/":
+        return []
+    try:
+        segments = [_unquote(part).decode("utf-8") for part in path[1:].split("/")]
+    except UnicodeError:
+        raise MalformedPath(target) from None
+    if "." in segments or ".." in segments:
+        raise MalformedPath(target)
+    return segments
+
+
+def _is_int(segment):
+    return _re.fullmatch("0|-?[1-9][0-9]{0,18}", segment) and -(2**63) <= int(segment) < 2**63
+
+
+def _is_uuid(segment):
+    return _re.fullmatch("[0-9a-f]{8}(-[0-9a-f]{4}){3}-[0-9a-f]{12}", segment)
+
+
+def _is_text(segment):
+    return segment != ""
+
+
+def _expect_none(result):
+    # Otherwise a check that returned False, or a coroutine, would let every request through.
+    if result is not None:
+        raise TypeError("a step that provides nothing has to return None, or raise to refuse")
+
+
+def _expect_value(result):
+    # Calling an async function or a generator runs none of its body, and so none of its checks.
+    if _inspect.isawaitable(result) or _inspect.isgenerator(result) or _inspect.isasyncgen(result):
+        raise TypeError("a step has to be a plain function")
+    return result
