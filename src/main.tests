@@ -52,7 +52,7 @@ test "a step that never runs gets a warning" with scenarios {
 }
 
 test "trace takes a request from its arguments, or several from its input" with scenarios {
-  found = "GET / -> home\n  route    /     line 1\n  handler  home\n"
+  found = "GET / -> home\n  matches  /  line 1\n  handler  home\n"
   with_routes("GET / -> home", () => {
     expect run_command("trace app GET /").stdout == found
     expect run_command("trace app", input: "# samples\nGET /a\n\nGET /\n")

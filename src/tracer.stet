@@ -13,6 +13,11 @@ pub data BadRequestLine { text: Text }
 // What kind of fact it is, what it's about, and the details.
 type Row = List<Text>
 
+const label_width = "handler".size
+
+// The two lists are aligned separately, so that a long path doesn't pad every step.
+type Trace { verdict: Text, paths: List<Row>, calls: List<Row> = [] }
+
 // Reads lines such as `GET /users/7`, and skips blank lines and comments.
 pub fn parse_requests(text: Str) -> List<Request> {
   var requests = List<Request>()
@@ -29,46 +34,50 @@ pub fn parse_requests(text: Str) -> List<Request> {
 }
 
 pub fn explain(program: Program, request: Request) -> Text {
-  (verdict, rows) = follow(program, request)
+  Trace { verdict, paths, calls } = follow(program, request)
   headline = printf.replace_control_chars("{request.method} {request.target} -> {verdict}")
-  details = unicode.format_table(rows, []).lines().map(line => "  {line}\n")
-  "{headline}\n{details.join("")}"
+  "{headline}\n{format_rows(paths)}{format_rows(calls)}"
 }
 
-fn follow(program: Program, request: Request) -> (Text, List<Row>) {
+fn format_rows(rows: [Row]) -> Text {
+  cells: List<Row> = rows.map(row => ["  " + row[0].pad_end(label_width)] + row[1..])
+  unicode.format_table(cells, [])
+}
+
+fn follow(program: Program, request: Request) -> Trace {
   path = target.segments(request.target) catch e {
-    return ("400 malformed path", [["because", e.message]])
+    return Trace { verdict: "400 malformed path", paths: [["because", e.message]] }
   }
 
   router = program.router
   match router.dispatch(request.method, path) {
-    :not_found => ("404 unknown path", rival_rows(program, path, none))
-    :wrong_method(id) => {
-      allowed = router.allowed(id).join(", ")
-      winner = router.first_route(id)
-      rows: List<Row> = [["path", winner.path, "line {winner.line}"]]
-      ("405 unsupported method (allowed: {allowed})", rows + rival_rows(program, path, winner))
+    :not_found => Trace { verdict: "404 unknown path", paths: rival_rows(program, path, none) }
+    :wrong_method(id) => Trace {
+      verdict: "405 unsupported method (allowed: {router.allowed(id).join(", ")})",
+      paths: winner_rows(program, path, router.first_route(id)),
     }
-    :found(at) => {
-      route = router.routes[at]
-      var rows: List<Row> = [["route", route.path, "line {route.line}"]]
-      rows += rival_rows(program, path, route)
-      for parameter in route.parameters {
-        rows.push(["param", parameter.name, "= {path[parameter.position]}"])
-      }
-
-      rows += step_rows(program, at)
-      rows.push(
-        if route.needs.is_empty() {
-          ["handler", route.handler]
-        } else {
-          ["handler", route.handler, "gets {route.needs.join(", ")}"]
-        }
-      )
-
-      (route.handler, rows)
+    :found(at) => Trace {
+      verdict: router.routes[at].handler,
+      paths: winner_rows(program, path, router.routes[at]),
+      calls: call_rows(program, path, at),
     }
   }
+}
+
+fn winner_rows(program: Program, path: [Text], winner: Route) -> List<Row> {
+  first: Row = ["matches", winner.path, "line {winner.line}"]
+  [first] + rival_rows(program, path, winner)
+}
+
+fn call_rows(program: Program, path: [Text], at: Size) -> List<Row> {
+  route = program.router.routes[at]
+  var rows = List<Row>(), handler: Row = ["handler", route.handler]
+  for parameter in route.parameters {
+    rows.push(["param", parameter.name, "= {path[parameter.position]}"])
+  }
+
+  if not route.needs.is_empty() { handler.push("gets {route.needs.join(", ")}") }
+  rows + step_rows(program, at) + [handler]
 }
 
 // The paths that the winner beat, and those that only missed by a parameter's type.

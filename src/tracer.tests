@@ -10,23 +10,23 @@ fn traced(method: Str, target_text: Str) -> Text {
 test "a trace says why each step runs" {
   expect traced("DELETE", "/api/projects/7?force") == """
     DELETE /api/projects/7?force -> delete_project
-      route    /api/projects/\{project_id:int}  line 25
-      param    project_id                      = 7
-      step     rate_limit                      checked on line 10
-      step     read_session                    provides session for session_user
-      step     session_user                    provides user for require_member
-      step     load_project                    provides project for require_member
-      step     require_member                  checked on line 22, provides role for require_owner
-      step     require_owner                   checked on line 25
-      handler  delete_project                  gets project
+      matches  /api/projects/\{project_id:int}  line 25
+      param    project_id      = 7
+      step     rate_limit      checked on line 10
+      step     read_session    provides session for session_user
+      step     session_user    provides user for require_member
+      step     load_project    provides project for require_member
+      step     require_member  checked on line 22, provides role for require_owner
+      step     require_owner   checked on line 25
+      handler  delete_project  gets project
     """
 }
 
 test "an unsupported method shows the path that won, and the one that lost" {
   expect traced("DELETE", "/api/users/me") == """
     DELETE /api/users/me -> 405 unsupported method (allowed: GET)
-      path   /api/users/me           line 17
-      beats  /api/users/\{name:text}  line 18: a literal beats a parameter
+      matches  /api/users/me           line 17
+      beats    /api/users/\{name:text}  line 18: a literal beats a parameter
     """
 }
 
@@ -34,7 +34,7 @@ test "an unknown path shows the routes that only missed by a type" {
   expect traced("GET", "/api") == "GET /api -> 404 unknown path"
   expect traced("GET", "/api/projects/seven") == """
     GET /api/projects/seven -> 404 unknown path
-      misses  /api/projects/\{project_id:int}  line 24: "seven" isn't an int
+      misses   /api/projects/\{project_id:int}  line 24: "seven" isn't an int
     """
 }
 

@@ -1,0 +1,47 @@
+#!/usr/bin/env python3
+"""Runs files that are far wider or deeper than a real app's through each of $PROGRAM's commands."""
+import os
+import subprocess
+import time
+
+
+def run(name, lines, request, handler, step_count):
+    with open("app.routes", "w") as file:
+        file.write("\n".join(lines))
+    for command in (["list"], ["code"], ["trace", *request.split()]):
+        started = time.monotonic()
+        arguments = [os.environ["PROGRAM"], command[0], "app.routes", *command[1:]]
+        output = subprocess.check_output(arguments, text=True, timeout=120)
+        print(f"{name}, {command[0]}: {time.monotonic() - started:.2f} s, {len(output)} characters")
+        assert handler in output, (name, command[0])
+        assert len(output) < 20 * os.path.getsize("app.routes"), (name, command[0])
+    assert output.split("\n")[0].endswith(f" -> {handler}"), name
+    assert output.count("\n  step ") == step_count, name
+
+
+wide = ["step sign_in provides user", "step member needs user", "check member"]
+for n in range(25_000):
+    wide += [
+        f"group /things{n} {{",
+        f"step load{n} needs id provides thing",
+        f"GET / -> list{n}",
+        f"GET /new -> form{n}",
+        f"GET /{{id:int}} -> show{n} needs thing",
+        f"PUT /{{id:int}} -> save{n} needs thing, user",
+        "}",
+    ]
+run("100,000 routes", wide, "PUT /things24999/7", "save24999", 3)
+
+depth = 50_000
+deep = [f"group /a {{\nstep s{n}\ncheck s{n}" for n in range(depth)]
+deep += ["GET / -> bottom"] + ["}"] * depth
+run("50,000 nested groups", deep, "GET " + "/a" * depth, "bottom", depth)
+
+chain = [f"step s{n} needs v{n + 1} provides v{n}" for n in range(100_000)]
+chain += ["step first provides v100000", "GET / -> last needs v0"]
+run("a chain of 100,001 steps", chain, "GET /", "last", 100_001)
+
+# Every row crosses every column, and each crossing has a route that settles it.
+grid = [f"GET /r{n}/{{c:text}} -> row\nGET /{{r:text}}/c{n} -> column" for n in range(300)]
+grid += [f"GET /r{row}/c{column} -> cell" for row in range(300) for column in range(300)]
+run("90,000 settled ties", grid, "GET /r299/c299", "cell", 0)
