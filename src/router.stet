@@ -40,6 +40,11 @@ pub spec fn wins(pattern: [Segment], routes: [Route], path: [Text]) -> Bool {
   }
 }
 
+spec fn is_spelled_out(path: [Text], pattern: [Segment]) -> Bool {
+  pattern.size == path.size
+    and every i in 0..path.size { pattern[i] is :literal(word) and word == path[i] }
+}
+
 // Fails if two routes are the same, or tie.
 pub fn Router.new(routes: [Route]) -> Router {
   claim if succeeds { result.routes == routes }
@@ -94,6 +99,19 @@ pub fn Router.dispatch(self, method: Str, path: [Text]) -> Outcome {
 
   claim every at, route in @routes {
     if route.method == method and wins(route.pattern, @routes, path) { result == :found(at) }
+  }
+
+  // These two state the harm without `matches` or `beats`, in case either has a slip. No other
+  // route can take a request that a route spells out in full.
+  claim every at, route in @routes {
+    if route.method == method and is_spelled_out(path, route.pattern) { result == :found(at) }
+  }
+
+  // A handler is never reached by a longer or shorter path, another word, or an empty parameter.
+  claim if result is :found(at) {
+    @routes[at].pattern.size == path.size and every i, segment in @routes[at].pattern {
+      if segment is :literal(word) { path[i] == word } else { path[i].size > 0 }
+    }
   }
 
   id = @matcher.winner(path) else return :not_found
