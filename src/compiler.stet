@@ -49,11 +49,7 @@ fn plan_all(file: Source) -> List<Plan> {
 
   catalog = Catalog.new(file.steps)
   var plans = List<Plan>(), problems = List<Problem>()
-  for at, route in file.routes {
-    invariant if problems.is_empty() {
-      are_prepared(file.routes[..at], plans, file.groups, file.steps)
-    }
-
+  for route in file.routes {
     if catalog.has_step(route.handler) {
       message = "{route.handler} is a step, so it can't be a handler too"
       problems.push(Problem { line: route.line, message })

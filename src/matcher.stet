@@ -44,16 +44,7 @@ fn find_earlier_tie(tree: Tree, id: Size) -> Size? {
   claim if result is none { has_no_earlier_tie(tree.patterns, id) }
 
   pattern = tree.patterns[id]
-  candidates = tree.candidates(pattern)
-  prove every other in tree.patterns {
-    if overlaps(other, pattern) { aligned(other, pattern) }
-  }
-
-  for at, other in candidates {
-    invariant every seen in candidates[..at] {
-      if seen < id { is_settled(tree.patterns, tree.patterns[seen], pattern) }
-    }
-
+  for other in tree.candidates(pattern) {
     if other < id and is_tie(tree, tree.patterns[other], pattern) { return other }
   }
 

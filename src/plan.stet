@@ -54,14 +54,12 @@ pub fn plan_for(route: Route, groups: [Group], catalog: Catalog) -> Plan {
   var done = Set<Size>()
   checks = checks_on(route, groups)
   for at, check in checks {
-    invariant is_in_order(done.keys(), route, catalog.steps)
     invariant every seen in checks[..at] { runs(seen, catalog.steps, done.keys()) }
 
     schedule(catalog.step_for(check, route), edit done, route, catalog)
   }
 
   for at, need in route.needs {
-    invariant is_in_order(done.keys(), route, catalog.steps)
     invariant every check in checks { runs(check, catalog.steps, done.keys()) }
     invariant every seen in route.needs[..at] {
       is_available(seen, route, catalog.steps, done.keys(), done.size)

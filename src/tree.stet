@@ -79,12 +79,9 @@ pub fn Tree.add(edit self, pattern: [Segment]) -> Size {
   }
 
   added = @patterns.size
-  spec before = @nodes
   @nodes[last].ends.push(added)
   @patterns.push(pattern)
-  prove every id in 0..@patterns.size { is_filed(@nodes, @patterns[id], id) } by {
-    paths_survive(@nodes, before, @patterns[id], @patterns[id].size)
-  }
+  prove every id in 0..@patterns.size { is_filed(@nodes, @patterns[id], id) }
 
   added
 }
@@ -96,7 +93,6 @@ fn make_path(edit nodes: List<Node>, pattern: [Segment]) -> Size {
 
   var at = root
   for depth, segment in pattern {
-    invariant extends(nodes, old nodes)
     invariant node_at(nodes, pattern, depth) == at
 
     spec before = nodes
