@@ -20,3 +20,21 @@
 4. Every step that an endpoint requires runs once, after the steps it depends on. No other step runs.
 5. A group's checks run before the handler of every route inside it, however deeply it's nested.
 6. The printed code does what the trace says it will.
+
+## Other rules
+- Paths and methods are case-sensitive. Any word in capitals is a method. HEAD and OPTIONS are never
+  implied.
+- A request with a trailing or doubled slash gets 404, and a route can't be written with one. Inside
+  a group, `/` is the group's own path.
+- A query or a fragment is ignored. Segments are percent-decoded after the path is split, in routes
+  as well as requests, so a text parameter can hold a slash.
+- A request gets 400 if it doesn't start with `/`, has a bad escape, isn't UTF-8 once it's decoded,
+  or has a `.` or `..` segment.
+- A literal can't start with `:` or contain `{ } < > * ?`, unless they're percent-encoded.
+- A name is an ASCII letter followed by letters, digits and underscores. Steps' names are unique in
+  the file, a handler can't be a step, and a route's whole path can't repeat a parameter's name.
+- A check covers the routes that are written inside its group, and not others with the same prefix.
+- A step's needs, and a check's name, are only verified for the routes that use them. So a cycle
+  among steps that never run only gets their warnings.
+- Reading stops at the first syntax error. After that stage, errors are reported together, in the
+  order of their lines, with at most one about each route's steps.
