@@ -37,4 +37,4 @@
 - A step's needs, and a check's name, are only verified for the routes that use them. So a cycle
   among steps that never run only gets their warnings.
 - Reading stops at the first syntax error. After that stage, errors are reported together, in the
-  order of their lines, with at most one about each route's steps.
+  order of their lines, with at most one about each route's checks and needs.

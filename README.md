@@ -68,8 +68,9 @@ trailing underscore.
 These are proved for any parsed file that's accepted, and any method and decoded path, of the
 router and the step sequences that all three commands print from:
 - A request only reaches a route that has its method and matches its whole path.
-- That route has a literal wherever another matching path has one, and at least one more. A route
-  that wins the path and has the method always gets the request, so no tie or duplicate is accepted.
+- Against any matching route whose path differs, that route has a literal wherever the other does,
+  and at least one more. A route that wins the path and has the method always gets the request, so
+  no tie or duplicate is accepted.
 - A path is unknown exactly when no route matches it. So what's left for 405 is a winning path that
   lacks the method.
 - No step runs twice. Each need of a step or a handler is a parameter, or comes from an earlier step.
