@@ -12,10 +12,9 @@ import ./tracer { Request }
 data Options { command: Command }
 
 type Command =
-  | list(file: cli.File)  // check the routes, and list each endpoint's steps
-  // follow METHOD PATH, or each line of standard input
-  | code(file: cli.File)  // print the dispatch code, in Python
-  | trace(file: cli.File, request: List<Text>)
+  | list(file: cli.File)                        // check the routes, and list each endpoint's steps
+  | code(file: cli.File)                        // print the dispatch code, in Python
+  | trace(file: cli.File, request: List<Text>)  // follow METHOD PATH, or each line of input
 
 Options is cli.Cli { command as "COMMAND" }
 

@@ -75,8 +75,21 @@ test "a missing file or a wrong command line exits with 2" with scenarios {
     expect run_command("list x")
       == CommandResult { exit_code: 2, stderr: "routec: \"x\": no such file or folder\n" }
     expect run_command("").exit_code == 2 and run_command("list").exit_code == 2
-    expect run_command("--help").stdout.contains("usage")
   })
+}
+
+test "--help describes every command" with scenarios {
+  stdout = """
+    usage: routec COMMAND
+    Compiles nested routes into one matching tree, and a sequence of steps for each endpoint.
+      list FILE                check the routes, and list each endpoint's steps
+      code FILE                print the dispatch code, in Python
+      trace FILE [REQUEST...]  follow METHOD PATH, or each line of input
+      -h, --help
+
+    """
+
+  with_routes("", () => { expect run_command("--help") == CommandResult { stdout } })
 }
 
 test "a reader that goes away ends the tool with 141" with scenarios {
