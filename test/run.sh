@@ -13,3 +13,18 @@ code=0
 test "$code" = 1
 test ! -s out
 grep -q '^bad.routes:1: error: ' err
+
+printf 'GET /\377\n' > requests
+code=0
+"$PROGRAM" trace "$example" < requests > out 2> err || code=$?
+test "$code" = 2
+test ! -s out
+grep -q "^routec: standard input isn't UTF-8$" err
+
+# A build that saves the code mustn't take half of it for the whole. Not every system has /dev/full.
+if [ -w /dev/full ]; then
+  code=0
+  "$PROGRAM" code "$example" > /dev/full 2> err || code=$?
+  test "$code" = 3
+  grep -q '^routec: the output is incomplete: ' err
+fi
