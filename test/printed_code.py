@@ -1,5 +1,8 @@
 #!/usr/bin/env python3
 """Runs the code that $PROGRAM prints, on cases that are written by hand."""
+import ast
+import builtins
+import keyword
 import os
 import subprocess
 import warnings
@@ -10,8 +13,9 @@ from uuid import UUID
 def compiled(routes):
     with open("app.routes", "w", encoding="utf-8") as file:
         file.write(routes)
-    module = {}
-    exec(subprocess.check_output([os.environ["PROGRAM"], "code", "app.routes"]), module)
+    code, module = subprocess.check_output([os.environ["PROGRAM"], "code", "app.routes"]), {}
+    ast.parse(code, feature_version=(3, 8))  # The oldest Python that README.md promises.
+    exec(code, module)
     return module["dispatch"]
 
 
@@ -33,6 +37,34 @@ app = SimpleNamespace(import_=lambda _, *values: values, class_=lambda *values: 
 answer = dispatch(app, "GET", f'/"\\/caf%C3%A9/%0a/-7/{key}/a%2Fb?c', "the request")
 assert answer == ("the request", -7, UUID(key), "a/b"), answer
 
+# Any name will do for a parameter, a value, a step or a handler. These come from Python itself and
+# from the printed module, so that the list can't share a gap with the compiler's.
+names = {*keyword.kwlist, *keyword.softkwlist, *dir(builtins), *dispatch.__globals__}
+names |= {"app", "request", "segments", "count", "methods"}
+names = {name.strip("_") for name in names} - {""}
+names = sorted(names | {f"{name}_" for name in names})
+
+
+def in_python(name):
+    return f"{name}_" if keyword.iskeyword(name.rstrip("_")) else name
+
+
+listed = ", ".join(names)
+path = "".join(f"/{{{name}:int}}" for name in names)
+dispatch = compiled(f"GET {path} -> home needs {listed}")
+app = SimpleNamespace(home=lambda *values: values)
+numbers = range(len(names))
+assert dispatch(app, "GET", "".join(f"/{n}" for n in numbers), "r") == ("r", *numbers)
+
+steps = "".join(f"step {name} provides {name}\n" for name in names)
+dispatch = compiled(f"{steps}GET / -> home needs {listed}")
+app = SimpleNamespace(**{in_python(name): lambda _, name=name: name for name in names})
+app.home = lambda *values: values
+assert dispatch(app, "GET", "/", "r") == ("r", *names)
+
+dispatch = compiled("".join(f"GET /{name} -> {name}\n" for name in names))
+assert [dispatch(app, "GET", f"/{name}") for name in names] == names
+
 # A check that refuses, or that's written so that it couldn't, never lets the handler run.
 dispatch = compiled("step plain\nstep giving provides role\nGET / -> home check plain, giving")
 
@@ -50,25 +82,48 @@ def refuse_lazily(_):
     yield
 
 
+async def refuse_later_and_lazily(_):
+    raise PermissionError
+    yield
+
+
+class Awaitable:
+    def __await__(self):
+        raise PermissionError
+
+
 warnings.simplefilter("ignore", RuntimeWarning)  # The coroutines are never awaited.
+not_plain = [refuse_later, refuse_lazily, refuse_later_and_lazily, lambda _: Awaitable()]
 for name, step, expected in [
-    ("plain", refuse, PermissionError),
-    ("plain", lambda _: False, TypeError),
-    ("plain", refuse_later, TypeError),
-    ("giving", refuse, PermissionError),
-    ("giving", refuse_later, TypeError),
-    ("giving", refuse_lazily, TypeError),
+    *[(name, refuse, PermissionError) for name in ("plain", "giving")],
+    *[(name, step, TypeError) for name in ("plain", "giving") for step in not_plain],
+    *[("plain", lambda _, result=result: result, TypeError) for result in (False, True, 0, "", ())],
 ]:
-    app = SimpleNamespace(plain=lambda _: None, giving=lambda _: "role", home=lambda _: "home")
-    assert dispatch(app, "GET", "/") == "home"
+    handled = []
+    app = SimpleNamespace(plain=lambda _: None, giving=lambda _: "role", home=handled.append)
+    dispatch(app, "GET", "/", "allowed")
     setattr(app, name, step)
     assert type(failure_of(dispatch, app, "GET", "/")) is expected, (name, step)
+    assert handled == ["allowed"], (name, step)
 
 # No step runs for a request that isn't routed, so `app` isn't needed.
 assert failure_of(dispatch, None, "GET", "/%").status == 400
 assert failure_of(dispatch, None, "GET", "/a").status == 404
 assert failure_of(dispatch, None, "PUT", "/").allowed == ["GET"]
 assert failure_of(compiled(""), None, "GET", "/").status == 404
+
+# A method is taken exactly as it's sent, and none is implied.
+dispatch = compiled("PUT /a -> save\nGET /a -> show\nHEAD /b -> peek")
+for method in ["get", "Get", "HEAD", "OPTIONS", "POST", "GET ", " GET", "GE", "GETS", "*", ""]:
+    error = failure_of(dispatch, None, method, "/a")
+    assert (error.status, error.allowed) == (405, ["GET", "PUT"]), method
+assert failure_of(dispatch, None, "GET", "/b").allowed == ["HEAD"]
+
+# Nor is a target tidied up until it matches.
+for target in ["", "a", "xa", "*", "?/a", "#/a", " /a", "%2Fa", "\\a", "http://host/a", "/b/../a"]:
+    assert failure_of(dispatch, None, "GET", target).status == 400, target
+for target in ["/A", "/a/", "//a", "//host/a", "/a ", "/a\n", "/a;x", "/a%3F", "/%2561", "/a%00"]:
+    assert failure_of(dispatch, None, "GET", target).status == 404, target
 
 # A tree that's deeper than Python can indent still falls back from a literal to a parameter.
 deep = "/a" * 300
