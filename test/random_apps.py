@@ -1,83 +1,52 @@
 #!/usr/bin/env python3
 """Draws nested routes at random, and compares $PROGRAM's trace with what its printed code does.
 
-Both are also held to the rules about steps and checks, from what this script knows that it wrote.
+Both are also held to the rules about steps and checks, by the model in app_model.py.
 """
 import collections
 import os
 import random
 import subprocess
+from urllib.parse import unquote
+from uuid import UUID
+
+from app_model import METHODS, App, Faulty, parameters
 
 KEY = "123e4567-e89b-12d3-a456-426614174000"
-METHODS = ["GET", "PUT"]
 VALUES = ["a", "b", "1", "2", KEY, "other"]
 ODD_VALUES = [
     "", ".", "%2e.", "%", "%ff", "%61", "a%2Fb", "é", "01", "-0", "-1", "+1", "1%0A", "1_0", "٣",
     str(2**63 - 1), str(2**63), str(-(2**63)), str(-(2**63) - 1), "9" * 5000, KEY.upper(),
     KEY + "%0A", "a?x=/%", "a#b",
 ]
-STEP_COUNT = 7
+TYPES = {"int": int, "uuid": UUID, "text": str}
+REQUEST = object()
+seen = collections.Counter()
 
 
-def clause(keyword, prefix, numbers):
-    return f" {keyword} " + ", ".join(f"{prefix}{n}" for n in numbers) if numbers else ""
+class Refused(Exception):
+    pass
 
 
-class App:
-    """A random routes file, and functions for it that record their calls. Step n provides vn."""
+class Recorder:
+    """An app's functions, which record their calls. Each value says which step provided it."""
 
-    def __init__(self, rng):
-        self.rng, self.lines, self.calls = rng, [], []
-        self.needs, self.checks = {}, {}
-        order = rng.sample(range(STEP_COUNT), STEP_COUNT)
-        for n in range(STEP_COUNT):
-            needs = [other for other in order[: order.index(n)] if rng.random() < 0.3]
-            self.needs[f"s{n}"] = needs
-            self.lines.append(f"step s{n}{clause('needs', 'v', needs)} provides v{n}")
-        self.write_group(depth=0, size=0, outer_checks=[])
-
-    def some_steps(self):
-        return self.rng.sample(range(STEP_COUNT), self.rng.choice([0, 0, 1, 2]))
-
-    def path(self, start, size):
-        choices = ["a", "b", "1", "a", "b", "{@:int}", "{@:uuid}", "{@:text}", "{@:text}"]
-        parts = [self.rng.choice(choices).replace("@", f"p{start + i}") for i in range(size)]
-        return "/" + "/".join(parts)
-
-    def write_group(self, depth, size, outer_checks):
-        checks, count = self.some_steps(), self.rng.randint(1, 4)
-        check_at = self.rng.randrange(count)
-        for i in range(count):
-            if depth < 3 and self.rng.random() < 0.4:
-                added = self.rng.randint(0, 1)
-                self.lines.append(f"group {self.path(size, added)} {{")
-                self.write_group(depth + 1, size + added, outer_checks + checks)
-                self.lines.append("}")
-            else:
-                handler, needs, own = f"h{len(self.lines)}", self.some_steps(), self.some_steps()
-                self.needs[handler], self.checks[handler] = needs, outer_checks + checks + own
-                self.lines.append(
-                    f"{self.rng.choice(METHODS)} {self.path(size, self.rng.randint(0, 2))}"
-                    f" -> {handler}{clause('needs', 'v', needs)}{clause('check', 's', own)}"
-                )
-            if i == check_at:
-                self.lines.append(clause("check", "s", checks))
+    def __init__(self, app, refuser=None):
+        self.provides = {step.name: step.provides for step in app.steps}
+        self.refuser, self.calls = refuser, []
 
     def __getattr__(self, name):
-        def function(_request, *values):
-            assert list(values) == [f"s{n}" for n in self.needs[name]], (name, values)
-            self.calls.append(name)
-            return name
+        def function(request, *values):
+            assert request is REQUEST, name
+            self.calls.append((name, values))
+            if name == self.refuser:
+                raise Refused
+            if name not in self.provides:
+                return name
+            results = tuple(f"{value} from {name}" for value in self.provides[name])
+            return results[0] if len(results) == 1 else results or None
 
         return function
-
-    def required_by(self, handler):
-        found, pending = set(), self.needs[handler] + self.checks[handler]
-        while pending:
-            step = f"s{pending.pop()}"
-            found.add(step)
-            pending += self.needs[step]
-        return found
 
 
 def routec(command, stdin=""):
@@ -85,50 +54,122 @@ def routec(command, stdin=""):
     return subprocess.run(arguments, input=stdin, capture_output=True, encoding="utf-8")
 
 
+def errors_in(app, routes):
+    """Writes the file with just these routes, and returns its errors about paths, and the rest."""
+    with open("app.routes", "w") as file:
+        file.write(app.text(routes))
+    code = routec("code")
+    errors = [line for line in code.stderr.splitlines() if ": error: " in line]
+    assert (code.returncode, bool(code.stdout)) == ((1, False) if errors else (0, True)), code
+    clashes = [e for e in errors if " ties with " in e or " matches the same requests " in e]
+    return clashes, [error for error in errors if error not in clashes]
+
+
+def accepted_routes(app):
+    """Drops routes until the file is accepted, and checks that each faulty one is rejected."""
+    routes = []
+    for route in app.routes:
+        try:
+            app.plan(route)
+            routes.append(route)
+        except Faulty as fault:
+            assert errors_in(app, [route])[1], (route.name, fault)
+            seen[str(fault)] += 1
+
+    # Only the paths can be at fault now. src/router.tests checks that such a rejection is deserved.
+    while True:
+        clashes, others = errors_in(app, routes)
+        assert not others, others
+        if not clashes:
+            return routes
+        lines = {int(error.split(":")[1]) for error in clashes}
+        routes = [route for route in routes if route.line not in lines]
+
+
+def compare_listing(app, routes):
+    listing, plans = routec("list"), [app.plan(route) for route in routes]
+    for row, route, plan in zip(listing.stdout.splitlines(), routes, plans, strict=True):
+        names = " -> ".join(call.name for call in plan + [route])
+        assert row.split(maxsplit=2) == [route.method, route.path(), names], row
+    unused = [step.name for step in app.steps if not any(step in plan for plan in plans)]
+    assert sorted(line.split()[2] for line in listing.stderr.splitlines()) == sorted(unused)
+
+
 def draw_request(rng):
     pools = [ODD_VALUES if rng.random() < 0.15 else VALUES for _ in range(rng.randint(0, 4))]
     return rng.choice(METHODS), "/" + "/".join(rng.choice(pool) for pool in pools)
 
 
+def expected_calls(app, route, segments):
+    def value_of(need):
+        if step := app.provider(need, route):
+            return f"{need} from {step.name}"
+        at, kind = parameters(route.parts)[need]
+        return TYPES[kind](segments[at])
+
+    return [(call.name, tuple(map(value_of, call.needs))) for call in app.plan(route) + [route]]
+
+
 def compare(app, module, method, target, trace):
     headline, *details = trace.strip("\n").split("\n")
     verdict, rows = headline.split(" -> ")[1], [line.split() for line in details]
-    app.calls.clear()
+    functions = Recorder(app)
     try:
-        handler = module["dispatch"](app, method, target)
+        handler = module["dispatch"](functions, method, target, REQUEST)
     except (module["MalformedPath"], module["UnknownPath"], module["UnsupportedMethod"]) as error:
-        assert verdict.startswith(f"{error.status} ") and not app.calls, (trace, error)
+        assert verdict.startswith(f"{error.status} ") and not functions.calls, (trace, error)
         if error.status == 405:
             assert verdict.endswith(f"(allowed: {', '.join(error.allowed)})"), (trace, error)
         return error.status
 
     assert handler == verdict, (trace, handler)
-    assert app.calls == [row[1] for row in rows if row[0] in ("step", "handler")], trace
-    assert sorted(app.calls[:-1]) == sorted(app.required_by(handler)), trace
+    names = [name for name, _ in functions.calls]
+    assert names == [row[1] for row in rows if row[0] in ("step", "handler")], trace
+
+    [route] = [route for route in app.routes if route.name == handler]
+    segments = [unquote(part) for part in target.split("?")[0].split("#")[0].split("/")[1:]]
+    calls = expected_calls(app, route, segments)
+    assert functions.calls == calls, (trace, functions.calls, calls)
+
+    # Nothing runs after a step that refuses.
+    last = app.rng.randrange(len(names))
+    functions = Recorder(app, refuser=names[last])
+    try:
+        module["dispatch"](functions, method, target, REQUEST)
+    except Refused:
+        assert functions.calls == calls[: last + 1], trace
+    else:
+        raise AssertionError(trace)
+
+    for step in app.plan(route):
+        seen[f"a step with {min(len(step.provides), 2)} values"] += 1
+        seen["a step in a group"] += step.group.outer is not None
+        seen["a step that needs a parameter"] += any(need[0] == "p" for need in step.needs)
     return "contested" if any(row[0] == "beats" for row in rows) else "found"
 
 
-seen = collections.Counter()
-for seed in range(600):
-    rng = random.Random(seed)
-    app = App(rng)
-    with open("app.routes", "w") as file:
-        file.write("\n".join(app.lines))
-    code = routec("code")
-    if code.returncode != 0:
-        # Only the paths can be at fault. src/router.tests checks that such a rejection is deserved.
-        assert code.returncode == 1 and not code.stdout, (seed, code)
-        for error in code.stderr.splitlines():
-            assert " ties with " in error or " matches the same requests " in error, (seed, error)
-        continue
-
+def try_app(app):
+    routes = accepted_routes(app)
+    compare_listing(app, routes)
     module = {}
-    exec(code.stdout, module)
-    requests = [draw_request(rng) for _ in range(400)]
+    exec(routec("code").stdout, module)
+    requests = [draw_request(app.rng) for _ in range(400)]
     traces = routec("trace", "".join(f"{method} {target}\n" for method, target in requests))
-    assert traces.returncode == 0, (seed, traces.stderr)
+    assert traces.returncode == 0, traces.stderr
     for (method, target), trace in zip(requests, traces.stdout.split("\n\n"), strict=True):
         seen[compare(app, module, method, target, trace)] += 1
 
+
+for seed in range(600):
+    app = App(random.Random(seed))
+    try:
+        try_app(app)
+    except Exception:
+        print(f"With seed {seed}:", *app.lines, sep="\n")
+        raise
+
 print(dict(seen))
-assert all(seen[outcome] >= 100 for outcome in ["found", "contested", 400, 404, 405]), seen
+wanted = ["found", "contested", 400, 404, 405, "a step in a group", "a step that needs a parameter"]
+wanted += [f"a step with {count} values" for count in range(3)]
+wanted += ["no origin", "several origins", "a check out of reach", "a cycle"]
+assert all(seen[outcome] >= 100 for outcome in wanted), seen

@@ -1,0 +1,156 @@
+"""Draws nested routes at random, and says what README.md's rules make of them.
+
+This is a slow, plain model. It works from what it drew, and never from what routec prints.
+"""
+from dataclasses import dataclass
+
+METHODS = ["GET", "PUT"]
+SEGMENTS = ["a", "b", "1", "a", "b", "{@:int}", "{@:uuid}", "{@:text}", "{@:text}"]
+VALUE_NAMES = [f"v{n}" for n in range(12)]
+
+
+@dataclass(eq=False)
+class Group:
+    outer: "Group | None"
+    parts: list  # The whole prefix, including the outer groups'.
+    checks: list
+
+    def lineage(self):
+        return (self.outer.lineage() if self.outer else []) + [self]
+
+
+@dataclass(eq=False)
+class Step:
+    name: str
+    needs: list
+    provides: list
+    group: Group
+
+
+@dataclass(eq=False)
+class Route:
+    name: str  # The handler's.
+    needs: list
+    checks: list
+    method: str
+    parts: list
+    group: Group
+    line: int
+
+    def path(self):
+        return "/" + "/".join(self.parts)
+
+
+class Faulty(Exception):
+    """A route's checks and needs can't be met, for the reason that's given."""
+
+
+def parameters(parts):
+    """Each parameter's position and type, by its name."""
+    named = [(at, part.strip("{}").split(":")) for at, part in enumerate(parts) if "{" in part]
+    return {name: (at, kind) for at, (name, kind) in named}
+
+
+def clause(keyword, names):
+    return f" {keyword} " + ", ".join(names) if names else ""
+
+
+class App:
+    """A random routes file. Most of its names are in reach where they're used, but not all."""
+
+    def __init__(self, rng):
+        self.rng, self.lines, self.steps, self.routes = rng, [], [], []
+        self.write_group(Group(None, [], []))
+
+    def text(self, routes):
+        """The file with just these routes. The others leave blank lines."""
+        dropped = {route.line for route in self.routes if route not in routes}
+        return "".join("\n" if n in dropped else f"{s}\n" for n, s in enumerate(self.lines, 1))
+
+    def some(self, likely, unlikely):
+        pool = sorted(set(likely + unlikely if self.rng.random() < 0.08 else likely))
+        return self.rng.sample(pool, min(len(pool), self.rng.choice([0, 0, 1, 1, 2, 3])))
+
+    def visible(self, group):
+        return [step for step in self.steps if step.group in group.lineage()]
+
+    def provided(self, group):
+        return [value for step in self.visible(group) for value in step.provides]
+
+    def some_needs(self, group, parts):
+        return self.some(self.provided(group) + list(parameters(parts)), VALUE_NAMES + ["p0", "p1"])
+
+    def some_checks(self, group):
+        names = [step.name for step in self.visible(group)]
+        return self.some(names, [f"s{n}" for n in range(len(self.steps) + 2)])
+
+    def draw_path(self, group, size):
+        start = len(group.parts)
+        added = [self.rng.choice(SEGMENTS).replace("@", f"p{start + i}") for i in range(size)]
+        return "/" + "/".join(added), group.parts + added
+
+    def draw_step(self, group):
+        # A value that another group provides is still free here.
+        taken = self.provided(group)
+        free = [value for value in VALUE_NAMES if value not in taken]
+        needs, provides = self.some_needs(group, group.parts), self.some(free, taken + ["p0"])
+        name = f"s{len(self.steps)}"
+        self.steps.append(Step(name, needs, provides, group))
+        return f"step {name}{clause('needs', needs)}{clause('provides', provides)}"
+
+    def draw_checks(self, group):
+        names = self.some_checks(group)
+        group.checks += names
+        return clause("check", names)
+
+    def draw_route(self, group):
+        path, parts = self.draw_path(group, self.rng.randint(0, 2))
+        line, method = len(self.lines) + 1, self.rng.choice(METHODS)
+        needs, checks = self.some_needs(group, parts), self.some_checks(group)
+        self.routes.append(Route(f"h{line}", needs, checks, method, parts, group, line))
+        return f"{method} {path} -> h{line}{clause('needs', needs)}{clause('check', checks)}"
+
+    def write_group(self, group):
+        rng, depth = self.rng, len(group.lineage()) - 1
+        steps = [self.draw_step(group) for _ in range(rng.randint(0, 3) if depth else 5)]
+        items = ["route"] * rng.randint(1, 4) + ["checks"] * rng.randint(0, 2) + steps
+        rng.shuffle(items)
+        for item in items:
+            if item == "route" and depth < 3 and rng.random() < 0.4:
+                path, parts = self.draw_path(group, rng.randint(0, 1))
+                self.lines.append(f"group {path} {{")
+                self.write_group(Group(group, parts, []))
+                self.lines.append("}")
+            elif item == "route":
+                self.lines.append(self.draw_route(group))
+            else:
+                self.lines.append(self.draw_checks(group) if item == "checks" else item)
+
+    def provider(self, value, route):
+        """The step that provides the value, or None if the path does."""
+        origins = [step for step in self.visible(route.group) if value in step.provides]
+        origins += [None] * (value in parameters(route.parts))
+        if len(origins) != 1:
+            raise Faulty("several origins" if origins else "no origin")
+        return origins[0]
+
+    def plan(self, route):
+        """The steps that run before the route's handler, in order."""
+        done, named = [], {step.name: step for step in self.visible(route.group)}
+
+        def run(step, waiting):
+            if step in waiting:
+                raise Faulty("a cycle")
+            if step is not None and step not in done:
+                for need in step.needs:
+                    run(self.provider(need, route), waiting + [step])
+                done.append(step)
+
+        for holder in route.group.lineage() + [route]:
+            for name in holder.checks:
+                if name not in named:
+                    raise Faulty("a check out of reach")
+                run(named[name], [])
+        for need in route.needs:
+            run(self.provider(need, route), [])
+        return done
