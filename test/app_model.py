@@ -3,10 +3,13 @@
 This is a slow, plain model. It works from what it drew, and never from what routec prints.
 """
 from dataclasses import dataclass
+from string import hexdigits
+from uuid import UUID
 
-METHODS = ["GET", "PUT"]
+METHODS = ["GET", "PUT", "GET", "PUT", "HEAD", "DELETE"]
 SEGMENTS = ["a", "b", "1", "a", "b", "{@:int}", "{@:uuid}", "{@:text}", "{@:text}"]
 VALUE_NAMES = [f"v{n}" for n in range(12)]
+TYPES = {"int": int, "uuid": UUID, "text": str}
 
 
 @dataclass(eq=False)
@@ -49,6 +52,56 @@ def parameters(parts):
     """Each parameter's position and type, by its name."""
     named = [(at, part.strip("{}").split(":")) for at, part in enumerate(parts) if "{" in part]
     return {name: (at, kind) for at, (name, kind) in named}
+
+
+def decoded(segment):
+    data, *escapes = segment.encode().split(b"%")
+    for escape in escapes:
+        if len(escape) < 2 or any(chr(byte) not in hexdigits for byte in escape[:2]):
+            raise ValueError(segment)
+        data += bytes([int(escape[:2], 16)]) + escape[2:]
+    return data.decode()
+
+
+def segments_of(target):
+    """The target's decoded segments, or None if it's malformed."""
+    before, *written = target.replace("#", "?").split("?")[0].split("/")
+    try:
+        segments = [] if written == [""] else [decoded(segment) for segment in written]
+    except ValueError:
+        return None
+    return None if before or not written or {".", ".."} & set(segments) else segments
+
+
+def fits(part, segment):
+    if "{" not in part:
+        return part == segment
+    try:
+        value = TYPES[part.strip("{}").split(":")[1]](segment)
+    except ValueError:
+        return False
+    return str(value) == segment != "" and (type(value) is not int or -(2**63) <= value < 2**63)
+
+
+def winners(routes, segments):
+    """The routes that match, and that have a literal wherever any that matches does."""
+    sized = [route for route in routes if len(route.parts) == len(segments)]
+    matching = [route for route in sized if all(map(fits, route.parts, segments))]
+    literal = {at for route in matching for at, part in enumerate(route.parts) if "{" not in part}
+    return [route for route in matching if all("{" not in route.parts[at] for at in literal)]
+
+
+def verdict(routes, method, target):
+    """How a trace's first line ends."""
+    segments = segments_of(target)
+    if segments is None:
+        return "400 malformed path"
+    on_path = winners(routes, segments)
+    if not on_path:
+        return "404 unknown path"
+    allowed = ", ".join(sorted(route.method for route in on_path))
+    handlers = " ties with ".join(route.name for route in on_path if route.method == method)
+    return handlers or f"405 unsupported method (allowed: {allowed})"
 
 
 def clause(keyword, names):

@@ -1,25 +1,27 @@
 #!/usr/bin/env python3
 """Draws nested routes at random, and compares $PROGRAM's trace with what its printed code does.
 
-Both are also held to the rules about steps and checks, by the model in app_model.py.
+Both are also held to README.md's rules, by the model in app_model.py.
 """
 import collections
 import os
 import random
 import subprocess
-from urllib.parse import unquote
-from uuid import UUID
 
-from app_model import METHODS, App, Faulty, parameters
+from app_model import METHODS, TYPES, App, Faulty, parameters, segments_of, verdict, winners
 
 KEY = "123e4567-e89b-12d3-a456-426614174000"
 VALUES = ["a", "b", "1", "2", KEY, "other"]
 ODD_VALUES = [
     "", ".", "%2e.", "%", "%ff", "%61", "a%2Fb", "é", "01", "-0", "-1", "+1", "1%0A", "1_0", "٣",
     str(2**63 - 1), str(2**63), str(-(2**63)), str(-(2**63) - 1), "9" * 5000, KEY.upper(),
-    KEY + "%0A", "a?x=/%", "a#b",
+    KEY + "%0A", "a?x=/%", "a#b", "a#b?c", "A", "a;b", "a+b", "a%20", "%2561", "%31", "%00", "%+1",
+    "%6", "..", "...", "%C3%A9", "%C0%AF", "%ED%A0%80", "%EF%BB%BFa", "1٣", KEY.replace("-", ""),
+    KEY[:-1], KEY[:-1] + "g", KEY + "0",
 ]
-TYPES = {"int": int, "uuid": UUID, "text": str}
+ODD_METHODS = ["get", "Put", "OPTIONS", "POST", "GETS", "*"]
+ODD_STARTS = ["x", "x/", "//", "?/", "#/", "%2F", "http://host/"]
+FITTING = {"int": ["1", "2", "-1"], "uuid": [KEY], "text": VALUES}
 REQUEST = object()
 seen = collections.Counter()
 
@@ -100,6 +102,16 @@ def draw_request(rng):
     return rng.choice(METHODS), "/" + "/".join(rng.choice(pool) for pool in pools)
 
 
+def draw_near_request(rng, route):
+    """A request for the route, in which a part may be off."""
+    values = list(route.parts)
+    for at, kind in parameters(route.parts).values():
+        values[at] = rng.choice(FITTING[kind])
+    values = [rng.choice(ODD_VALUES) if rng.random() < 0.15 else value for value in values]
+    method = rng.choice(METHODS + ODD_METHODS) if rng.random() < 0.3 else route.method
+    return method, (rng.choice(ODD_STARTS) if rng.random() < 0.05 else "/") + "/".join(values)
+
+
 def expected_calls(app, route, segments):
     def value_of(need):
         if step := app.provider(need, route):
@@ -110,24 +122,33 @@ def expected_calls(app, route, segments):
     return [(call.name, tuple(map(value_of, call.needs))) for call in app.plan(route) + [route]]
 
 
-def compare(app, module, method, target, trace):
+def compare(app, routes, module, method, target, trace):
     headline, *details = trace.strip("\n").split("\n")
-    verdict, rows = headline.split(" -> ")[1], [line.split() for line in details]
+    said, rows = headline.split(" -> ")[1], [line.split() for line in details]
+    assert said == verdict(routes, method, target), trace
+    segments = segments_of(target)
+
     functions = Recorder(app)
     try:
         handler = module["dispatch"](functions, method, target, REQUEST)
     except (module["MalformedPath"], module["UnknownPath"], module["UnsupportedMethod"]) as error:
-        assert verdict.startswith(f"{error.status} ") and not functions.calls, (trace, error)
+        assert said.startswith(f"{error.status} ") and not functions.calls, (trace, error)
         if error.status == 405:
-            assert verdict.endswith(f"(allowed: {', '.join(error.allowed)})"), (trace, error)
+            assert said.endswith(f"(allowed: {', '.join(error.allowed)})"), (trace, error)
+            first = winners(routes, segments)[0]
+            assert rows[0] == ["matches", first.path(), "line", str(first.line)], trace
         return error.status
 
-    assert handler == verdict, (trace, handler)
+    assert handler == said, (trace, handler)
     names = [name for name, _ in functions.calls]
     assert names == [row[1] for row in rows if row[0] in ("step", "handler")], trace
 
-    [route] = [route for route in app.routes if route.name == handler]
-    segments = [unquote(part) for part in target.split("?")[0].split("#")[0].split("/")[1:]]
+    [route] = [route for route in routes if route.name == handler]
+    assert rows[0] == ["matches", route.path(), "line", str(route.line)], trace
+    given = [(name, segments[at]) for name, (at, _) in parameters(route.parts).items()]
+    if all(value.isprintable() and " " not in value for _, value in given):
+        assert [(row[1], row[3]) for row in rows if row[0] == "param"] == given, trace
+
     calls = expected_calls(app, route, segments)
     assert functions.calls == calls, (trace, functions.calls, calls)
 
@@ -154,10 +175,11 @@ def try_app(app):
     module = {}
     exec(routec("code").stdout, module)
     requests = [draw_request(app.rng) for _ in range(400)]
+    requests += [draw_near_request(app.rng, route) for route in routes * 15]
     traces = routec("trace", "".join(f"{method} {target}\n" for method, target in requests))
     assert traces.returncode == 0, traces.stderr
     for (method, target), trace in zip(requests, traces.stdout.split("\n\n"), strict=True):
-        seen[compare(app, module, method, target, trace)] += 1
+        seen[compare(app, routes, module, method, target, trace)] += 1
 
 
 for seed in range(600):
