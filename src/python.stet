@@ -8,7 +8,8 @@ import ./tree
 // The part that's the same for every routes file.
 const runtime: [u8] = embed "runtime.py"
 
-// Python allows only 100 levels of indentation, so a deeper tree goes on in another function.
+// Python allows only 100 levels of indentation, so a deeper tree goes on in another function. It
+// limits recursion too, so those functions are generators, which the runtime's _first_match runs.
 const levels_per_function = 40
 
 const keywords: Set<Text> = Set.of(
@@ -56,15 +57,21 @@ fn write_node(
 ) {
   Subtree { node, depth } = subtree
   indent = "    ".repeat(level)
+  is_in_generator = depth >= level
   if level > levels_per_function {
     pending.push(subtree)
-    code.add("{indent}if methods := {match_function(node)}(segments, count):\n")
-    code.add("{indent}    return methods\n")
+    search = "{match_function(node)}(segments, count)"
+    if is_in_generator {
+      code.add("{indent}yield {search}\n")
+    } else {
+      code.add("{indent}if methods := _first_match({search}):\n{indent}    return methods\n")
+    }
+
     return
   }
 
   branches = router.matcher.tree.nodes[node]
-  for id in branches.ends { write_end(edit code, router, id, indent) }
+  for id in branches.ends { write_end(edit code, router, id, indent, is_in_generator) }
   for word, child in branches.literals {
     code.add("{indent}if count > {depth} and segments[{depth}] == {quoted(word)}:\n")
     write_node(
@@ -88,7 +95,7 @@ fn write_node(
   }
 }
 
-fn write_end(edit code: Text, router: Router, id: Size, indent: Str) {
+fn write_end(edit code: Text, router: Router, id: Size, indent: Str, is_in_generator: Bool) {
   route = router.first_route(id)
   var tests: List<Text> = ["count == {route.pattern.size}"]
   for parameter in route.parameters {
@@ -99,8 +106,9 @@ fn write_end(edit code: Text, router: Router, id: Size, indent: Str) {
     "{quoted(method)}: {endpoint_function(router.routes[at])}"
   })
 
+  verb = if is_in_generator { "yield" } else { "return" }
   code.add("{indent}if {tests.join(" and ")}:  # {route.path}\n")
-  code.add("{indent}    return \{{entries.join(", ")}}\n")
+  code.add("{indent}    {verb} \{{entries.join(", ")}}\n")
 }
 
 fn write_endpoint(edit code: Text, route: Route, steps: [Step]) {

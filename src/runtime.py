@@ -51,6 +51,20 @@ def _split(target):
     return segments
 
 
+def _first_match(search):
+    # The search of a very deep branch yields a path's methods, or a further search to try first.
+    searches = [search]
+    while searches:
+        found = next(searches[-1], None)
+        if found is None:
+            searches.pop()
+        elif isinstance(found, dict):
+            return found
+        else:
+            searches.append(found)
+    return None
+
+
 def _is_int(segment):
     return _re.fullmatch("0|-?[1-9][0-9]{0,18}", segment) and -(2**63) <= int(segment) < 2**63
 

@@ -125,10 +125,18 @@ for target in ["", "a", "xa", "*", "?/a", "#/a", " /a", "%2Fa", "\\a", "http://h
 for target in ["/A", "/a/", "//a", "//host/a", "/a ", "/a\n", "/a;x", "/a%3F", "/%2561", "/a%00"]:
     assert failure_of(dispatch, None, "GET", target).status == 404, target
 
-# A tree that's deeper than Python can indent still falls back from a literal to a parameter.
-deep = "/a" * 300
-dispatch = compiled(f"GET /x{deep}/end -> literal\nGET /{{p:text}}{deep}/other -> parameter")
+# A tree that's deeper than Python can indent, or recurse, still falls back from a literal to a
+# parameter. Its functions hold 40 levels each, so the fork is tried on both sides of their edges.
 app = SimpleNamespace(literal=lambda _: "literal", parameter=lambda _: "parameter")
-assert dispatch(app, "GET", f"/x{deep}/end") == "literal"
-assert dispatch(app, "GET", f"/x{deep}/other") == "parameter"
-assert failure_of(dispatch, app, "GET", f"/x{deep}").status == 404
+sizes = [(before, after) for before in (0, 38, 39, 40, 41, 79, 80) for after in (0, 39, 300)]
+for before, after in sizes + [(0, 50_000)]:
+    start, deep = "/a" * before, "/a" * after
+    dispatch = compiled(f"""
+        GET {start}/{{p:text}}{deep}/{{q:text}} -> parameter
+        GET {start}/x{deep}/end -> literal
+    """)
+    assert dispatch(app, "GET", f"{start}/x{deep}/end") == "literal"
+    assert dispatch(app, "GET", f"{start}/x{deep}/other") == "parameter"
+    assert dispatch(app, "GET", f"{start}/y{deep}/end") == "parameter"
+    assert failure_of(dispatch, app, "PUT", f"{start}/x{deep}/end").status == 405
+    assert failure_of(dispatch, app, "GET", f"{start}/x{deep}").status == 404
