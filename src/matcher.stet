@@ -22,6 +22,18 @@ spec fn has_no_earlier_tie(patterns: [Pattern], id: Int) -> Bool {
   every earlier in 0..id { is_settled(patterns, patterns[earlier], patterns[id]) }
 }
 
+// A pattern that was there twice would tie with itself.
+pub proof fn patterns_differ(matcher: Matcher, a: Int, b: Int) {
+  require 0 <= a < matcher.tree.patterns.size, 0 <= b < matcher.tree.patterns.size, a != b
+  claim matcher.tree.patterns[a] != matcher.tree.patterns[b]
+
+  prove is_settled(
+    matcher.tree.patterns,
+    matcher.tree.patterns[min(a, b)],
+    matcher.tree.patterns[max(a, b)],
+  )
+}
+
 // Fails with a tie for each pattern that ties with an earlier one.
 pub fn Matcher.new(take tree: Tree) -> Matcher {
   claim if succeeds { identical(result.tree, old tree) }

@@ -40,6 +40,10 @@ pub spec fn wins(pattern: [Segment], routes: [Route], path: [Text]) -> Bool {
   }
 }
 
+pub spec fn has_route(routes: [Route], method: Str, pattern: [Segment]) -> Bool {
+  any route in routes { route.method == method and route.pattern == pattern }
+}
+
 spec fn is_spelled_out(path: [Text], pattern: [Segment]) -> Bool {
   pattern.size == path.size
     and every i in 0..path.size { pattern[i] is :literal(word) and word == path[i] }
@@ -101,7 +105,14 @@ pub fn Router.dispatch(self, method: Str, path: [Text]) -> Outcome {
     if route.method == method and wins(route.pattern, @routes, path) { result == :found(at) }
   }
 
-  // These two state the harm without `matches` or `beats`, in case either has a slip. No other
+  // An unsupported method is reported against the winning path, which has no route for it.
+  claim if result is :wrong_method(id) {
+    id < @methods.size
+      and wins(@pattern(id), @routes, path)
+      and not has_route(@routes, method, @pattern(id))
+  }
+
+  // These three state the harm without `matches` or `beats`, in case either has a slip. No other
   // route can take a request that a route spells out in full.
   claim every at, route in @routes {
     if route.method == method and is_spelled_out(path, route.pattern) { result == :found(at) }
@@ -114,15 +125,45 @@ pub fn Router.dispatch(self, method: Str, path: [Text]) -> Outcome {
     }
   }
 
+  // A parameter never takes a segment from a literal, in a route that's otherwise the same.
+  claim if result is :found(at) {
+    every other in @routes {
+      every i, segment in @routes[at].pattern {
+        if segment is :parameter(_) {
+          other.pattern != @routes[at].pattern.with_item_at(i, :literal(path[i]))
+        }
+      }
+    }
+  }
+
   id = @matcher.winner(path) else return :not_found
   at = @methods[id].get(method) else return :wrong_method(id)
   :found(at)
 }
 
+pub spec fn Router.pattern(self, id: Int) -> [Segment] {
+  if 0 <= id < @matcher.tree.patterns.size { @matcher.tree.patterns[id] } else { [] }
+}
+
 // The methods that a pattern has routes for, as in an Allow header.
-pub fn Router.allowed(self, pattern: Size) -> List<Text> { @methods[pattern].keys().sorted() }
+pub fn Router.allowed(self, id: Size) -> List<Text> {
+  claim every method in result { has_route(@routes, method, @pattern(id)) }
+  claim every route in @routes {
+    if route.pattern == @pattern(id) { result.has(route.method) }
+  }
+
+  prove every other in 0..@methods.size {
+    if id < @methods.size and other != id { @pattern(other) != @pattern(id) }
+  } by {
+    matcher.patterns_differ(@matcher, other, id)
+  }
+
+  @methods[id].keys().sorted()
+}
 
 // The first route in the file that has this pattern, which stands for it in messages.
-pub fn Router.first_route(self, pattern: Size) -> read Route {
-  @routes[@methods[pattern].value_at(0)]
+pub fn Router.first_route(self, id: Size) -> read Route {
+  claim result.pattern == @pattern(id)
+
+  @routes[@methods[id].value_at(0)]
 }
