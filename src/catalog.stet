@@ -9,18 +9,53 @@ pub type Catalog {
 }
   claim every name, id in @by_name { id < @steps.size and @steps[id].name == name }
   claim every key, ids in @providers {
-    every id in ids { id < @steps.size and @steps[id].provides.has(key.1) }
+    every id in ids {
+      id < @steps.size and @steps[id].group == key.0 and @steps[id].provides.has(key.1)
+    }
   }
+  claim every id, step in @steps { is_listed(@providers, step, id) }
 
 pub type Origin = parameter | step(Size)
 
+spec fn is_listed(providers: Map<(Size, Text), List<Size>>, step: Step, id: Int) -> Bool {
+  every value in step.provides {
+    providers.get((step.group, value)) is some(ids) and any listed in ids { listed == id }
+  }
+}
+
+// Whether the step provides the value, and is declared in a group that the route is inside.
+pub spec fn supplies(steps: [Step], id: Int, value: Str, route: Route) -> Bool {
+  0 <= id < steps.size and route.groups.has(steps[id].group) and steps[id].provides.has(value)
+}
+
+// Whether the route has at most one way to get the value.
+pub spec fn is_unambiguous(value: Str, route: Route, steps: [Step]) -> Bool {
+  every id in 0..steps.size {
+    if supplies(steps, id, value, route) {
+      not route.has_parameter(value)
+        and every other in 0..steps.size { other == id or not supplies(steps, other, value, route) }
+    }
+  }
+}
+
+pub spec fn have_unique_names(steps: [Step]) -> Bool {
+  every id, step in steps {
+    every earlier in 0..id { steps[earlier].name != step.name }
+  }
+}
+
 // Fails if two steps have the same name, which would make them one function in the printed code.
 pub fn Catalog.new(steps: [Step]) -> Catalog {
-  claim if succeeds { result.steps == steps }
+  claim if succeeds { result.steps == steps and have_unique_names(steps) }
 
   var by_name = Map<Text, Size>(), problems = List<Problem>()
   var providers = Map<(Size, Text), List<Size>>()
   for id, step in steps {
+    invariant every seen in 0..id { is_listed(providers, steps[seen], seen) }
+    invariant if problems.is_empty() {
+      every seen in 0..id { by_name.get(steps[seen].name) == seen }
+    }
+
     if by_name.get(step.name) is some(earlier) {
       message = "there's already a step named {step.name} (line {steps[earlier].line})"
       problems.push(Problem { line: step.line, message })
@@ -38,7 +73,11 @@ pub fn Catalog.new(steps: [Step]) -> Catalog {
 pub fn Catalog.has_step(self, name: Str) -> Bool { @by_name.has(name) }
 
 pub fn Catalog.step_for(self, check: Check, route: Route) -> Size {
-  claim if succeeds { result < @steps.size and @steps[result].name == check.step }
+  claim if succeeds {
+    result < @steps.size
+      and @steps[result].name == check.step
+      and route.groups.has(@steps[result].group)
+  }
 
   id = @by_name.get(check.step)
     else fail Problem { line: check.line, message: "there's no step named {check.step}" }
@@ -57,9 +96,11 @@ pub fn Catalog.origin(self, value: Str, route: Route, needed_by: Str) -> Origin 
   claim if succeeds {
     match result {
       :parameter => route.has_parameter(value)
-      :step(id) => id < @steps.size and @steps[id].provides.has(value)
+      :step(id) => supplies(@steps, id, value, route)
     }
   }
+
+  claim if succeeds { is_unambiguous(value, route, @steps) }
 
   ids = @visible_providers(value, route)
   is_parameter = route.has_parameter(value)
@@ -79,7 +120,12 @@ pub fn Catalog.origin(self, value: Str, route: Route, needed_by: Str) -> Origin 
 }
 
 fn Catalog.visible_providers(self, value: Str, route: Route) -> List<Size> {
-  claim every id in result { id < @steps.size and @steps[id].provides.has(value) }
+  claim every id in result { supplies(@steps, id, value, route) }
+  claim every id in 0..@steps.size {
+    if supplies(@steps, id, value, route) {
+      any found in result { found == id }
+    }
+  }
 
   var ids = List<Size>()
   for group in route.groups {

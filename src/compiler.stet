@@ -1,5 +1,5 @@
 // Compiles a parsed file into a router, and a plan for each of its routes.
-import ./catalog { Catalog }
+import ./catalog { Catalog, have_unique_names }
 import ./plan { Plan, plan_for, prepares }
 import ./router { Router }
 import ./source { Group, Problem, Rejected, Route, Source, Step }
@@ -14,6 +14,7 @@ pub type Program {
 
 spec fn are_prepared(routes: [Route], plans: [Plan], groups: [Group], steps: [Step]) -> Bool {
   plans.size == routes.size
+    and have_unique_names(steps)
     and every at, plan in plans { prepares(plan, routes[at], groups, steps) }
 }
 

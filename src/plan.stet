@@ -1,21 +1,22 @@
 // Puts the steps that an endpoint requires in order.
-import ./catalog { Catalog }
+import ./catalog { Catalog, is_unambiguous, supplies }
 import ./source { Check, Group, Problem, Route, Step }
 
 // The ids of the steps that run before a handler, in order.
 pub type Plan = List<Size>
 
-// Whether the value is there once the first `count` steps of the plan have run.
+// Whether the value is there, from its one origin, once the plan's first `count` steps have run.
 spec fn is_available(value: Str, route: Route, steps: [Step], plan: [Size], count: Int) -> Bool {
-  route.has_parameter(value) or any at, id in plan {
-    at < count and id < steps.size and steps[id].provides.has(value)
-  }
+  is_unambiguous(value, route, steps)
+    and (route.has_parameter(value)
+      or any at, id in plan { at < count and supplies(steps, id, value, route) })
 }
 
-// No step runs twice, or before all that it needs has been provided.
+// No step runs outside its group, or twice, or before all that it needs has been provided.
 spec fn is_in_order(plan: [Size], route: Route, steps: [Step]) -> Bool {
   every at, id in plan {
     id < steps.size
+      and route.groups.has(steps[id].group)
       and (every earlier in 0..at { plan[earlier] != id })
       and every need in steps[id].needs { is_available(need, route, steps, plan, at) }
   }
@@ -76,6 +77,7 @@ pub fn plan_for(route: Route, groups: [Group], catalog: Catalog) -> Plan {
 // Adds the goal to `done`, whose order is the plan's, after any steps that it's still waiting for.
 fn schedule(goal: Size, edit done: Set<Size>, route: Route, catalog: Catalog) {
   proved require is_in_order(done.keys(), route, catalog.steps)
+  proved require goal < catalog.steps.size and route.groups.has(catalog.steps[goal].group)
   claim if succeeds {
     is_in_order(done.keys(), route, catalog.steps) and done.has(goal)
   }
@@ -87,6 +89,9 @@ fn schedule(goal: Size, edit done: Set<Size>, route: Route, catalog: Catalog) {
   while not done.has(goal) {
     invariant is_in_order(done.keys(), route, catalog.steps)
     invariant every id in old done { done.has(id) }
+    invariant every id in waiting {
+      id < catalog.steps.size and route.groups.has(catalog.steps[id].group)
+    }
 
     top = waiting.key_at(waiting.size - 1)
     if first_unmet(catalog.steps[top], done, route, catalog) is some(provider) {
@@ -101,6 +106,10 @@ fn schedule(goal: Size, edit done: Set<Size>, route: Route, catalog: Catalog) {
 
 // The first step that this one depends on and that isn't done yet.
 fn first_unmet(step: Step, done: Set<Size>, route: Route, catalog: Catalog) -> Size? {
+  claim if succeeds and result is some(id) {
+    any need in step.needs { supplies(catalog.steps, id, need, route) }
+  }
+
   claim if succeeds and result is none {
     every need in step.needs {
       is_available(need, route, catalog.steps, done.keys(), done.size)
