@@ -1,4 +1,6 @@
 // Puts the steps that an endpoint requires in order.
+part proofs/plan
+
 import ./catalog { Catalog, is_unambiguous, supplies }
 import ./source { Check, Group, Problem, Route, Step }
 
@@ -26,9 +28,58 @@ spec fn runs(check: Check, steps: [Step], plan: [Size]) -> Bool {
   any id in plan { id < steps.size and steps[id].name == check.step }
 }
 
-// The steps are in order, the handler gets all that it needs, and no check is left out.
+// Steps that each need a value from the next.
+spec data Chain { ids: List<Int> }
+
+spec fn feeds(provider: Int, user: Int, route: Route, steps: [Step]) -> Bool {
+  0 <= user < steps.size
+    and any need in steps[user].needs { supplies(steps, provider, need, route) }
+}
+
+spec fn links(chain: Chain, goal: Int, id: Int, route: Route, steps: [Step]) -> Bool {
+  ids = chain.ids
+  ids.size > 0
+    and ids[0] == goal
+    and ids[ids.size - 1] == id
+    and every at in 1..ids.size { feeds(ids[at], ids[at - 1], route, steps) }
+}
+
+// Whether the step is the goal, or one that the goal depends on, however indirectly.
+spec fn leads_to(id: Int, goal: Int, route: Route, steps: [Step]) -> Bool {
+  opaque
+
+  any chain: Chain { links(chain, goal, id, route, steps) }
+}
+
+spec fn is_for_check(id: Int, check: Check, route: Route, steps: [Step]) -> Bool {
+  any goal, step in steps { step.name == check.step and leads_to(id, goal, route, steps) }
+}
+
+spec fn is_for_handler(id: Int, route: Route, steps: [Step]) -> Bool {
+  any need in route.needs {
+    any goal in 0..steps.size {
+      supplies(steps, goal, need, route) and leads_to(id, goal, route, steps)
+    }
+  }
+}
+
+// The outermost group's checks come first, and the route's own last.
+pub spec fn all_checks(route: Route, groups: [Group]) -> [Check] {
+  route.groups.flat_map(id => if id < groups.size { groups[id].checks } else { [] }) + route.checks
+}
+
+spec fn has_no_spare_step(plan: [Size], checks: [Check], route: Route, steps: [Step]) -> Bool {
+  every id in plan {
+    is_for_handler(id, route, steps)
+      or any check in checks { is_for_check(id, check, route, steps) }
+  }
+}
+
+// The steps are in order, the handler gets all that it needs, no check is left out, and nothing
+// else runs.
 pub spec fn prepares(plan: [Size], route: Route, groups: [Group], steps: [Step]) -> Bool {
   is_in_order(plan, route, steps)
+    and has_no_spare_step(plan, all_checks(route, groups), route, steps)
     and (every need in route.needs { is_available(need, route, steps, plan, plan.size) })
     and (every check in route.checks { runs(check, steps, plan) })
     and every group in route.groups {
@@ -36,8 +87,8 @@ pub spec fn prepares(plan: [Size], route: Route, groups: [Group], steps: [Step])
     }
 }
 
-// The outermost group's checks come first, and the route's own last.
 pub fn checks_on(route: Route, groups: [Group]) -> List<Check> {
+  claim result == all_checks(route, groups)
   claim every check in route.checks { result.has(check) }
   claim every group in route.groups {
     group < groups.size and every check in groups[group].checks { result.has(check) }
@@ -52,26 +103,56 @@ pub fn checks_on(route: Route, groups: [Group]) -> List<Check> {
 pub fn plan_for(route: Route, groups: [Group], catalog: Catalog) -> Plan {
   claim if succeeds { prepares(result, route, groups, catalog.steps) }
 
+  var done = schedule_checks(checks_on(route, groups), route, catalog)
+  schedule_needs(edit done, route, catalog)
+  done.keys()
+}
+
+fn schedule_checks(checks: [Check], route: Route, catalog: Catalog) -> Set<Size> {
+  spec steps = catalog.steps
+  claim if succeeds {
+    is_in_order(result.keys(), route, steps)
+      and (every check in checks { runs(check, steps, result.keys()) })
+      and every id in result {
+        any check in checks { is_for_check(id, check, route, steps) }
+      }
+  }
+
   var done = Set<Size>()
-  checks = checks_on(route, groups)
   for at, check in checks {
-    invariant every seen in checks[..at] { runs(seen, catalog.steps, done.keys()) }
+    invariant every seen in checks[..at] { runs(seen, steps, done.keys()) }
+    invariant every id in done {
+      any seen in checks { is_for_check(id, seen, route, steps) }
+    }
 
     schedule(catalog.step_for(check, route), edit done, route, catalog)
   }
 
+  done
+}
+
+fn schedule_needs(edit done: Set<Size>, route: Route, catalog: Catalog) {
+  spec steps = catalog.steps
+  proved require is_in_order(done.keys(), route, steps)
+  claim if succeeds {
+    is_in_order(done.keys(), route, steps)
+      and every need in route.needs { is_available(need, route, steps, done.keys(), done.size) }
+  }
+
+  claim every id in old done { done.has(id) }
+  claim every id in done { (old done).has(id) or is_for_handler(id, route, steps) }
+
   for at, need in route.needs {
-    invariant every check in checks { runs(check, catalog.steps, done.keys()) }
+    invariant every id in old done { done.has(id) }
+    invariant every id in done { (old done).has(id) or is_for_handler(id, route, steps) }
     invariant every seen in route.needs[..at] {
-      is_available(seen, route, catalog.steps, done.keys(), done.size)
+      is_available(seen, route, steps, done.keys(), done.size)
     }
 
     if catalog.origin(need, route, route.handler) is :step(id) {
       schedule(id, edit done, route, catalog)
     }
   }
-
-  done.keys()
 }
 
 // Adds the goal to `done`, whose order is the plan's, after any steps that it's still waiting for.
@@ -83,12 +164,22 @@ fn schedule(goal: Size, edit done: Set<Size>, route: Route, catalog: Catalog) {
   }
 
   claim every id in old done { done.has(id) }
+  claim every id in done {
+    (old done).has(id) or leads_to(id, goal, route, catalog.steps)
+  }
+
+  proof starts_chain(goal, route, catalog.steps)
 
   // This is a stack, in which each step waits for the next. As a Set, it also shows up a cycle.
   var waiting = Set.of([goal])
   while not done.has(goal) {
     invariant is_in_order(done.keys(), route, catalog.steps)
     invariant every id in old done { done.has(id) }
+    invariant every id in done {
+      (old done).has(id) or leads_to(id, goal, route, catalog.steps)
+    }
+
+    invariant every id in waiting { leads_to(id, goal, route, catalog.steps) }
     invariant every id in waiting {
       id < catalog.steps.size and route.groups.has(catalog.steps[id].group)
     }
@@ -96,6 +187,7 @@ fn schedule(goal: Size, edit done: Set<Size>, route: Route, catalog: Catalog) {
     top = waiting.key_at(waiting.size - 1)
     if first_unmet(catalog.steps[top], done, route, catalog) is some(provider) {
       if waiting.position(provider) is some(start) { fail cycle(waiting.keys()[start..], catalog) }
+      proof extends_chain(provider, top, goal, route, catalog.steps)
       waiting.add(provider)
     } else {
       done.add(top)
