@@ -75,10 +75,35 @@ spec fn has_no_spare_step(plan: [Size], checks: [Check], route: Route, steps: [S
   }
 }
 
-// The steps are in order, the handler gets all that it needs, no check is left out, and nothing
-// else runs.
+// Whether the step is required by one of the first `count` checks.
+spec fn is_for_checks(id: Int, checks: [Check], count: Int, route: Route, steps: [Step]) -> Bool {
+  any at, check in checks { at < count and is_for_check(id, check, route, steps) }
+}
+
+// The check of this rank runs, and before it only what it and the earlier checks require.
+spec fn runs_in_turn(
+  rank: Int,
+  plan: [Size],
+  checks: [Check],
+  route: Route,
+  steps: [Step],
+) -> Bool {
+  0 <= rank < checks.size and any at, id in plan {
+    id < steps.size
+      and steps[id].name == checks[rank].step
+      and every earlier in 0..at { is_for_checks(plan[earlier], checks, rank + 1, route, steps) }
+  }
+}
+
+spec fn puts_checks_first(plan: [Size], checks: [Check], route: Route, steps: [Step]) -> Bool {
+  every rank in 0..checks.size { runs_in_turn(rank, plan, checks, route, steps) }
+}
+
+// The steps are in order, the handler gets all that it needs, no check is left out or put off, and
+// nothing else runs.
 pub spec fn prepares(plan: [Size], route: Route, groups: [Group], steps: [Step]) -> Bool {
   is_in_order(plan, route, steps)
+    and puts_checks_first(plan, all_checks(route, groups), route, steps)
     and has_no_spare_step(plan, all_checks(route, groups), route, steps)
     and (every need in route.needs { is_available(need, route, steps, plan, plan.size) })
     and (every check in route.checks { runs(check, steps, plan) })
@@ -112,6 +137,7 @@ fn schedule_checks(checks: [Check], route: Route, catalog: Catalog) -> Set<Size>
   spec steps = catalog.steps
   claim if succeeds {
     is_in_order(result.keys(), route, steps)
+      and puts_checks_first(result.keys(), checks, route, steps)
       and (every check in checks { runs(check, steps, result.keys()) })
       and every id in result {
         any check in checks { is_for_check(id, check, route, steps) }
@@ -121,9 +147,8 @@ fn schedule_checks(checks: [Check], route: Route, catalog: Catalog) -> Set<Size>
   var done = Set<Size>()
   for at, check in checks {
     invariant every seen in checks[..at] { runs(seen, steps, done.keys()) }
-    invariant every id in done {
-      any seen in checks { is_for_check(id, seen, route, steps) }
-    }
+    invariant every id in done { is_for_checks(id, checks, at, route, steps) }
+    invariant every rank in 0..at { runs_in_turn(rank, done.keys(), checks, route, steps) }
 
     schedule(catalog.step_for(check, route), edit done, route, catalog)
   }
@@ -139,11 +164,11 @@ fn schedule_needs(edit done: Set<Size>, route: Route, catalog: Catalog) {
       and every need in route.needs { is_available(need, route, steps, done.keys(), done.size) }
   }
 
-  claim every id in old done { done.has(id) }
+  claim (old done).keys().is_prefix_of(done.keys())
   claim every id in done { (old done).has(id) or is_for_handler(id, route, steps) }
 
   for at, need in route.needs {
-    invariant every id in old done { done.has(id) }
+    invariant (old done).keys().is_prefix_of(done.keys())
     invariant every id in done { (old done).has(id) or is_for_handler(id, route, steps) }
     invariant every seen in route.needs[..at] {
       is_available(seen, route, steps, done.keys(), done.size)
@@ -163,7 +188,7 @@ fn schedule(goal: Size, edit done: Set<Size>, route: Route, catalog: Catalog) {
     is_in_order(done.keys(), route, catalog.steps) and done.has(goal)
   }
 
-  claim every id in old done { done.has(id) }
+  claim (old done).keys().is_prefix_of(done.keys())
   claim every id in done {
     (old done).has(id) or leads_to(id, goal, route, catalog.steps)
   }
@@ -174,7 +199,7 @@ fn schedule(goal: Size, edit done: Set<Size>, route: Route, catalog: Catalog) {
   var waiting = Set.of([goal])
   while not done.has(goal) {
     invariant is_in_order(done.keys(), route, catalog.steps)
-    invariant every id in old done { done.has(id) }
+    invariant (old done).keys().is_prefix_of(done.keys())
     invariant every id in done {
       (old done).has(id) or leads_to(id, goal, route, catalog.steps)
     }
