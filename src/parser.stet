@@ -1,191 +1,72 @@
-// Reads a routes file, which has one statement on each line. README.md describes them.
-import scan { Scanner }
-import ./pattern { Kind, Segment }
-import ./source { Check, Group, Parameter, Problem, Route, Source, Step }
-import ./target
+// Puts a routes file's statements together, by working out which groups each one is inside.
+import ./source { Group, Parameter, Problem, Route, Source, Step }
+import ./statement { Part, RouteLine, Statement, StepLine }
 
-const name_bytes = ascii_set_where(c => c is 'a'..='z' | 'A'..='Z' | '0'..='9' | '_')
-const blanks = ascii_set(" \t")
-
-// These would be a parameter, a wildcard or a query in other routers, so as a literal they're
-// almost surely a mistake.
-const not_in_literal = ascii_set("\{}<>*?")
-
-// One segment of a path. Only a parameter has a name.
-type Part { written: Text, segment: Segment, name: Text = "" }
 type OpenGroup { id: Size, prefix: List<Part>, line: Int }
-type Parser { source: Source, open: List<OpenGroup> }
-
-// What's wrong with the line that's being read.
-type Mistake { message: Text }
 
 // Fails with the first Problem that it meets.
-pub fn parse(text: Str) -> Source {
-  var parser = Parser {
-    source: Source { groups: [Group {}], steps: [], routes: [] },
-    open: [OpenGroup { id: 0, prefix: [], line: 0 }],
-  }
+pub fn parse(text: Str) -> Source { nest(statement.read_all(text)) }
 
-  for index, written in text.lines() {
+fn nest(statements: [Statement]) -> Source {
+  var groups: List<Group> = [Group {}], steps = List<Step>(), routes = List<Route>()
+  var open: List<OpenGroup> = [OpenGroup { id: 0, prefix: [], line: 0 }]
+  for index, written in statements {
     line = index + 1
-    (statement, _) = written.cut('#')
-    parser.read_statement(statement, line) catch e { fail Problem { line, message: e.message } }
-  }
+    innermost = open[open.size - 1].id
+    match written {
+      :blank => {}
+      :malformed(message) => fail Problem { line, message }
+      :open_group(prefix) => {
+        open.push(OpenGroup { id: groups.size, prefix, line })
+        groups.push(Group {})
+      }
+      :close_group => {
+        if open.size == 1 {
+          fail Problem { line, message: "there's no group for this } to close" }
+        }
 
-  if parser.open.size > 1 {
-    fail Problem { line: parser.innermost().line, message: "this group is never closed with }" }
-  }
-
-  parser.source
-}
-
-fn Parser.innermost(self) -> read OpenGroup { @open[@open.size - 1] }
-
-fn Parser.read_statement(edit self, statement: Str, line: Int) {
-  if statement.char_list().any(c => c != '\t' and c.is_unsafe_to_print()) {
-    fail Mistake { message: "this line has a control character" }
-  }
-
-  var input = scan.new(statement)
-  match next_word(edit input) {
-    "" => {}
-    "}" => @close_group()
-    "group" => @open_group(edit input, line)
-    "step" => @read_step(edit input, line)
-    "check" => {
-      group = @innermost().id
-      @source.groups[group].checks.append(read_checks(edit input, line))
+        _ = open.pop()
+      }
+      :checks(checks) => groups[innermost].checks.extend(checks)
+      :step(StepLine { name, needs, provides }) => {
+        steps.push(Step { name, needs, provides, group: innermost, line })
+      }
+      :route(route) => routes.push(place_route(route, open, line))
     }
-    word if word.bytes.all(c => c is 'A'..='Z') => @read_route(word, edit input, line)
-    word => fail expected("group, step, check, } or a method such as GET", word)
   }
 
-  if input.skip_to_token() is not none {
-    fail expected("the end of the line", next_word(edit input))
-  }
-}
-
-fn Parser.open_group(edit self, edit input: Scanner, line: Int) {
-  prefix: List<Part> = if input.skip_to_token() == '/' { read_path(edit input) } else { [] }
-  if not input.eat_token("\{") { fail expected("a path or \{", next_word(edit input)) }
-  @open.push(OpenGroup { id: @source.groups.size, prefix, line })
-  @source.groups.push(Group {})
-}
-
-fn Parser.close_group(edit self) {
-  if @open.size == 1 {
-    fail Mistake { message: "there's no group for this } to close" }
+  if open.size > 1 {
+    fail Problem { line: open[open.size - 1].line, message: "this group is never closed with }" }
   }
 
-  _ = @open.pop()
+  Source { groups, steps, routes }
 }
 
-fn Parser.read_step(edit self, edit input: Scanner, line: Int) {
-  name = read_name(edit input, "the step's name")
-  needs = read_values(edit input, "needs")
-  provides = read_values(edit input, "provides")
-  @source.steps.push(Step { name, needs, provides, group: @innermost().id, line })
-}
-
-fn Parser.read_route(edit self, method: Str, edit input: Scanner, line: Int) {
-  parts = @open.flat_map(group => group.prefix) + read_path(edit input)
-  if not input.eat_token("->") { fail expected("-> and a handler", next_word(edit input)) }
-  handler = read_name(edit input, "the handler's name")
-  needs = read_values(edit input, "needs")
-  has_checks = input.eat_keyword("check", name_bytes)
-  checks: List<Check> = if has_checks { read_checks(edit input, line) } else { [] }
-
-  @source.routes.push(Route {
-    method,
+fn place_route(written: RouteLine, open: [OpenGroup], line: Int) -> Route {
+  parts = open.flat_map(group => group.prefix) + written.parts
+  Route {
+    method: written.method,
     path: "/" + parts.map(part => part.written).join("/"),
     pattern: parts.map(part => part.segment),
-    parameters: parameters_of(parts),
-    groups: @open.map(group => group.id),
-    checks,
-    handler,
-    needs,
+    parameters: parameters_of(parts, line),
+    groups: open.map(group => group.id),
+    checks: written.checks,
+    handler: written.handler,
+    needs: written.needs,
     line,
-  })
+  }
 }
 
-fn parameters_of(parts: [Part]) -> List<Parameter> {
+fn parameters_of(parts: [Part], line: Int) -> List<Parameter> {
   var parameters = List<Parameter>(), names = Set<Text>()
   for position, part in parts {
     :parameter(kind) = part.segment else continue
     if not names.add(part.name) {
-      fail Mistake { message: "this route's whole path has two parameters named {part.name}" }
+      fail Problem { line, message: "this route's whole path has two parameters named {part.name}" }
     }
 
     parameters.push(Parameter { name: part.name, kind, position })
   }
 
   parameters
-}
-
-fn read_path(edit input: Scanner) -> List<Part> {
-  path = next_word(edit input)
-  rest = path.strip_prefix("/") else fail expected("a path that starts with /", path)
-  if rest.is_empty() { return [] }
-  rest.split('/').map(written => parse_part(written))
-}
-
-fn parse_part(written: Str) -> Part {
-  if written.is_empty() {
-    fail Mistake { message: "a path can't have // or end with /" }
-  }
-
-  if written.strip_prefix("\{")?.strip_suffix("}") is some(inside)
-      and inside.cut(':') is (name, some(kind_name))
-      and is_name(name) {
-    kind = Kind.from_name(kind_name) else fail expected("the type int, uuid or text", kind_name)
-    return Part { written, segment: :parameter(kind), name }
-  }
-
-  if written.starts_with(":") or written.find_in(not_in_literal) is not none {
-    fail expected(`a literal segment, or a parameter such as {id:int}`, written)
-  }
-
-  word = target.decode_segment(written) catch e { fail Mistake { message: e.message } }
-  Part { written, segment: :literal(word) }
-}
-
-fn read_checks(edit input: Scanner, line: Int) -> List<Check> {
-  read_names(edit input, "a step's name").map(step => Check { step, line })
-}
-
-// Reads a clause such as `needs a, b`, which may be left out.
-fn read_values(edit input: Scanner, keyword: Str) -> List<Text> {
-  if input.eat_keyword(keyword, name_bytes) { read_names(edit input, "a value's name") } else { [] }
-}
-
-fn read_names(edit input: Scanner, what: Str) -> List<Text> {
-  var names = Set<Text>()
-  loop {
-    name = read_name(edit input, what)
-    if not names.add(name) { fail Mistake { message: "{name} is listed twice" } }
-    if not input.eat_token(",") { return names.into_list() }
-  }
-}
-
-fn read_name(edit input: Scanner, what: Str) -> Text {
-  name = input.eat_word(name_bytes)
-  if not is_name(name) {
-    fail expected(what, "{name}{input.eat_until_one_of(blanks)}")
-  }
-
-  name
-}
-
-fn is_name(word: Str) -> Bool {
-  word.get(0) is some(first) and first.is_letter() and word.bytes.all(c => name_bytes.has(c))
-}
-
-fn next_word(edit input: Scanner) -> Str {
-  input.skip_while(blanks)
-  input.eat_until_one_of(blanks)
-}
-
-fn expected(what: Str, found: Str) -> Mistake {
-  shown = if found.is_empty() { "nothing" } else { "`{found}`" }
-  Mistake { message: "expected {what}, but found {shown}" }
 }

@@ -1,3 +1,5 @@
+import ./source { Check }
+
 fn problem_in(text: Str) -> Text {
   _ = parse(text) catch e { return "{e.line}: {e.message}" }
   "none"
@@ -70,4 +72,9 @@ test "another router's parameter isn't taken for a literal" {
   part = each(":id", "<id>", "*", `{id}`, `{id:int}.json`, `{:int}`, "a?b=c")
   expect problem_in("GET /{part} -> b")
     == "1: expected a literal segment, or a parameter such as \{id:int}, but found `{part}`"
+}
+
+test "the first mistake is reported, whether it's in a line or in the nesting" {
+  expect problem_in("}\nget") == "1: there's no group for this } to close"
+  expect problem_in("group \{\ncheck\n}\n}") == "2: expected a step's name, but found nothing"
 }

@@ -1,0 +1,158 @@
+// Reads each line of a routes file by itself. README.md describes the statements.
+import scan { Scanner }
+import ./pattern { Kind, Segment }
+import ./source { Check }
+import ./target
+
+const name_bytes = ascii_set_where(c => c is 'a'..='z' | 'A'..='Z' | '0'..='9' | '_')
+const blanks = ascii_set(" \t")
+
+// These would be a parameter, a wildcard or a query in other routers, so as a literal they're
+// almost surely a mistake.
+const not_in_literal = ascii_set("\{}<>*?")
+
+pub type Statement =
+  | blank
+  | open_group(prefix: List<Part>)
+  | close_group
+  | checks(List<Check>)
+  | step(StepLine)
+  | route(RouteLine)
+  | malformed(message: Text)
+
+pub data StepLine { name: Text, needs: List<Text>, provides: List<Text> }
+
+pub data RouteLine {
+  method: Text,
+  parts: List<Part>,  // Only the route's own.
+  handler: Text,
+  needs: List<Text>,
+  checks: List<Check>,
+}
+
+// One segment of a path. Only a parameter has a name.
+pub data Part { written: Text, segment: Segment, name: Text = "" }
+
+// What's wrong with the line that's being read.
+type Mistake { message: Text }
+
+// One statement for each line.
+pub fn read_all(text: Str) -> List<Statement> {
+  lines = text.lines()
+  List.filled_by(lines.size, at => read_line(lines[at], at + 1) catch e { :malformed(e.message) })
+}
+
+fn read_line(written: Str, line: Int) -> Statement {
+  (code, _) = written.cut('#')
+  if code.char_list().any(c => c != '\t' and c.is_unsafe_to_print()) {
+    fail Mistake { message: "this line has a control character" }
+  }
+
+  var input = scan.new(code)
+  statement: Statement = match next_word(edit input) {
+    "" => :blank
+    "}" => :close_group
+    "group" => :open_group(read_prefix(edit input))
+    "step" => :step(read_step(edit input))
+    "check" => :checks(read_checks(edit input, line))
+    word if word.bytes.all(c => c is 'A'..='Z') => :route(read_route(word, edit input, line))
+    word => fail expected("group, step, check, } or a method such as GET", word)
+  }
+
+  if input.skip_to_token() is not none {
+    fail expected("the end of the line", next_word(edit input))
+  }
+
+  statement
+}
+
+fn read_prefix(edit input: Scanner) -> List<Part> {
+  prefix: List<Part> = if input.skip_to_token() == '/' { read_path(edit input) } else { [] }
+  if not input.eat_token("\{") { fail expected("a path or \{", next_word(edit input)) }
+  prefix
+}
+
+fn read_step(edit input: Scanner) -> StepLine {
+  name = read_name(edit input, "the step's name")
+  needs = read_values(edit input, "needs")
+  provides = read_values(edit input, "provides")
+  StepLine { name, needs, provides }
+}
+
+fn read_route(method: Str, edit input: Scanner, line: Int) -> RouteLine {
+  parts = read_path(edit input)
+  if not input.eat_token("->") { fail expected("-> and a handler", next_word(edit input)) }
+  handler = read_name(edit input, "the handler's name")
+  needs = read_values(edit input, "needs")
+  has_checks = input.eat_keyword("check", name_bytes)
+  checks: List<Check> = if has_checks { read_checks(edit input, line) } else { [] }
+  RouteLine { method, parts, handler, needs, checks }
+}
+
+fn read_path(edit input: Scanner) -> List<Part> {
+  path = next_word(edit input)
+  rest = path.strip_prefix("/") else fail expected("a path that starts with /", path)
+  if rest.is_empty() { return [] }
+  rest.split('/').map(written => parse_part(written))
+}
+
+fn parse_part(written: Str) -> Part {
+  if written.is_empty() {
+    fail Mistake { message: "a path can't have // or end with /" }
+  }
+
+  if written.strip_prefix("\{")?.strip_suffix("}") is some(inside)
+      and inside.cut(':') is (name, some(kind_name))
+      and is_name(name) {
+    kind = Kind.from_name(kind_name) else fail expected("the type int, uuid or text", kind_name)
+    return Part { written, segment: :parameter(kind), name }
+  }
+
+  if written.starts_with(":") or written.find_in(not_in_literal) is not none {
+    fail expected(`a literal segment, or a parameter such as {id:int}`, written)
+  }
+
+  word = target.decode_segment(written) catch e { fail Mistake { message: e.message } }
+  Part { written, segment: :literal(word) }
+}
+
+fn read_checks(edit input: Scanner, line: Int) -> List<Check> {
+  read_names(edit input, "a step's name").map(step => Check { step, line })
+}
+
+// Reads a clause such as `needs a, b`, which may be left out.
+fn read_values(edit input: Scanner, keyword: Str) -> List<Text> {
+  if input.eat_keyword(keyword, name_bytes) { read_names(edit input, "a value's name") } else { [] }
+}
+
+fn read_names(edit input: Scanner, what: Str) -> List<Text> {
+  var names = Set<Text>()
+  loop {
+    name = read_name(edit input, what)
+    if not names.add(name) { fail Mistake { message: "{name} is listed twice" } }
+    if not input.eat_token(",") { return names.into_list() }
+  }
+}
+
+fn read_name(edit input: Scanner, what: Str) -> Text {
+  name = input.eat_word(name_bytes)
+  if not is_name(name) {
+    fail expected(what, "{name}{input.eat_until_one_of(blanks)}")
+  }
+
+  name
+}
+
+fn is_name(word: Str) -> Bool {
+  word.get(0) is some(first) and first.is_letter() and word.bytes.all(c => name_bytes.has(c))
+}
+
+fn next_word(edit input: Scanner) -> Str {
+  input.skip_while(blanks)
+  input.eat_until_one_of(blanks)
+}
+
+fn expected(what: Str, found: Str) -> Mistake {
+  shown = if found.is_empty() { "nothing" } else { "`{found}`" }
+  Mistake { message: "expected {what}, but found {shown}" }
+}
