@@ -52,6 +52,11 @@ test "a malformed statement is reported with its line" {
   expect problem_in("GET /a\rb -> c") == "1: this line has a control character"
 }
 
+test "a check can't be lost in a comment that ends with a lone CR" {
+  expect problem_in("# admins only\rcheck admin\n") == "1: this line has a control character"
+  expect parse("# admins only\r\ncheck admin\n").groups[0].checks.size == 1
+}
+
 test "groups have to be balanced" {
   expect problem_in("group /a") == "1: expected a path or \{, but found nothing"
   expect problem_in("group /a \{\ngroup \{\n}") == "1: this group is never closed with }"

@@ -43,8 +43,9 @@ pub fn read_all(text: Str) -> List<Statement> {
 }
 
 fn read_line(written: Str, line: Int) -> Statement {
+  // An editor may show a lone CR as a line break, and so a check where this would see a comment.
   (code, _) = written.cut('#')
-  if code.char_list().any(c => c != '\t' and c.is_unsafe_to_print()) {
+  if written.has('\r') or code.char_list().any(c => c != '\t' and c.is_unsafe_to_print()) {
     fail Mistake { message: "this line has a control character" }
   }
 
