@@ -1,16 +1,34 @@
 // Puts a routes file's statements together, by working out which groups each one is inside.
-import ./source { Group, Parameter, Problem, Route, Source, Step }
+part proofs/parser
+
+import ./nesting {
+  covers, depth, has_its_checks, is_as_written, is_written_route, is_written_step, keeps_all, lists,
+  sees_its_steps,
+}
+import ./source { Check, Group, Parameter, Problem, Route, Source, Step }
 import ./statement { Part, RouteLine, Statement, StepLine }
 
 type OpenGroup { id: Size, prefix: List<Part>, line: Int }
 
 // Fails with the first Problem that it meets.
-pub fn parse(text: Str) -> Source { nest(statement.read_all(text)) }
+pub fn parse(text: Str) -> Source {
+  claim if succeeds { is_as_written(result, statement.read_all(text)) }
+
+  nest(statement.read_all(text))
+}
 
 fn nest(statements: [Statement]) -> Source {
+  claim if succeeds { is_as_written(result, statements) }
+
   var groups: List<Group> = [Group {}], steps = List<Step>(), routes = List<Route>()
   var open: List<OpenGroup> = [OpenGroup { id: 0, prefix: [], line: 0 }]
   for index, written in statements {
+    invariant is_balanced(statements, index) and open.size == depth(statements, index) + 1
+    invariant every level, group in open { group.id == group_at(statements, level, index) }
+    invariant keeps_all(statements, index, routes, steps)
+    invariant are_routes_placed(statements, routes) and are_steps_placed(statements, steps)
+    invariant are_checks_placed(statements, index, groups)
+
     line = index + 1
     innermost = open[open.size - 1].id
     match written {
@@ -37,6 +55,13 @@ fn nest(statements: [Statement]) -> Source {
 
   if open.size > 1 {
     fail Problem { line: open[open.size - 1].line, message: "this group is never closed with }" }
+  }
+
+  prove every route in routes {
+    sees_its_steps(statements, route, steps) and has_its_checks(statements, route, groups)
+  } by {
+    steps_are_seen(statements, route, steps)
+    checks_are_had(statements, route, groups)
   }
 
   Source { groups, steps, routes }

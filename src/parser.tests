@@ -1,5 +1,3 @@
-import ./source { Check }
-
 fn problem_in(text: Str) -> Text {
   _ = parse(text) catch e { return "{e.line}: {e.message}" }
   "none"

@@ -1,0 +1,88 @@
+// What it means for a line to be written inside a group. This is only for claims. It's told by
+// counting braces, and shares nothing with the parser's stack of open groups. Lines count from 1.
+import ./source { Check, Group, Route, Source, Step }
+import ./statement { Statement }
+
+// How many groups are open at the end of the line.
+pub spec fn depth(statements: [Statement], line: Int) -> Int {
+  decreases max(line, 0)
+
+  if line <= 0 or line > statements.size { return 0 }
+  before = depth(statements, line - 1)
+  match statements[line - 1] {
+    :open_group(_) => before + 1
+    :close_group => before - 1
+    else => before
+  }
+}
+
+// Whether the route's line is inside the group that holds the other line, at any depth. It is if
+// going from one to the other, up or down, never leaves that group.
+pub spec fn covers(statements: [Statement], line: Int, route_line: Int) -> Bool {
+  every between in min(line, route_line)..=max(line, route_line) {
+    depth(statements, between) >= depth(statements, line)
+  }
+}
+
+// Whether this is a `check` line that lists the check.
+pub spec fn lists(statements: [Statement], line: Int, check: Check) -> Bool {
+  0 < line <= statements.size and statements[line - 1] is :checks(checks) and checks.has(check)
+}
+
+pub spec fn is_written_route(statements: [Statement], route: Route) -> Bool {
+  0 < route.line <= statements.size
+    and statements[route.line - 1] is :route(written)
+    and route.method == written.method
+    and route.handler == written.handler
+    and route.needs == written.needs
+    and route.checks == written.checks
+}
+
+pub spec fn is_written_step(statements: [Statement], step: Step) -> Bool {
+  0 < step.line <= statements.size
+    and statements[step.line - 1] is :step(written)
+    and step.name == written.name
+    and step.needs == written.needs
+    and step.provides == written.provides
+}
+
+// The route can use just the steps whose lines cover it.
+pub spec fn sees_its_steps(statements: [Statement], route: Route, steps: [Step]) -> Bool {
+  every step in steps {
+    route.groups.has(step.group) == covers(statements, step.line, route.line)
+  }
+}
+
+// The route's group at each level holds just the checks of that depth whose lines cover it.
+pub spec fn has_its_checks(statements: [Statement], route: Route, groups: [Group]) -> Bool {
+  route.groups.size == depth(statements, route.line) + 1 and every level, id in route.groups {
+    id < groups.size and every check: Check {
+      groups[id].checks.has(check) == any line in 1..=statements.size {
+        lists(statements, line, check)
+          and depth(statements, line) == level
+          and covers(statements, line, route.line)
+      }
+    }
+  }
+}
+
+// Whether each route and step on the first `count` lines was kept.
+pub spec fn keeps_all(statements: [Statement], count: Int, routes: [Route], steps: [Step]) -> Bool {
+  every index, written in statements {
+    if index < count {
+      (written is not :route(_) or any route in routes { route.line == index + 1 })
+        and (written is not :step(_) or any step in steps { step.line == index + 1 })
+    }
+  }
+}
+
+// The file has the statements' routes and steps, and no others, each in the groups around it.
+pub spec fn is_as_written(file: Source, statements: [Statement]) -> Bool {
+  keeps_all(statements, statements.size, file.routes, file.steps)
+    and (every step in file.steps { is_written_step(statements, step) })
+    and every route in file.routes {
+      is_written_route(statements, route)
+        and sees_its_steps(statements, route, file.steps)
+        and has_its_checks(statements, route, file.groups)
+    }
+}
