@@ -1,8 +1,11 @@
 // Compiles a parsed file into a router, and a plan for each of its routes.
 import ./catalog { Catalog, have_unique_names }
-import ./plan { Plan, plan_for, prepares }
+import ./nesting { covers, is_as_written, lists }
+import ./parser
+import ./plan { Plan, plan_for, prepares, runs }
 import ./router { Router }
-import ./source { Group, Problem, Rejected, Route, Source, Step }
+import ./source { Check, Group, Problem, Rejected, Route, Source, Step }
+import ./statement { Statement }
 
 pub type Program {
   pub readonly router: Router,
@@ -18,8 +21,48 @@ spec fn are_prepared(routes: [Route], plans: [Plan], groups: [Group], steps: [St
     and every at, plan in plans { prepares(plan, routes[at], groups, steps) }
 }
 
+// No route runs without a check that's written in a group around it, above or below.
+spec fn skips_no_check(program: Program, statements: [Statement]) -> Bool {
+  every at, route in program.router.routes {
+    every line in 1..=statements.size {
+      every check: Check {
+        if lists(statements, line, check) and covers(statements, line, route.line) {
+          at < program.plans.size and runs(check, program.steps, program.plans[at])
+        }
+      }
+    }
+  }
+}
+
+// Fails with the first mistake in reading the text, or else as `compile` does.
+pub fn compile_text(text: Str) -> Program {
+  spec statements = statement.read_all(text)
+  claim if succeeds { skips_no_check(result, statements) }
+  claim if succeeds {
+    is_as_written(
+      Source { groups: result.groups, steps: result.steps, routes: result.router.routes },
+      statements,
+    )
+  }
+
+  program = compile(parser.parse(text))
+  prove every at, route in program.router.routes {
+    every line in 1..=statements.size {
+      every check: Check {
+        if lists(statements, line, check) and covers(statements, line, route.line) {
+          runs(check, program.steps, program.plans[at])
+        }
+      }
+    }
+  } by {
+    nesting.is_in_a_group(statements, line, check, route, program.groups)
+  }
+
+  program
+}
+
 // Fails with the problems of both the paths and the steps, in the order of their lines.
-pub fn compile(file: Source) -> Program {
+fn compile(file: Source) -> Program {
   claim if succeeds {
     result.router.routes == file.routes
       and result.groups == file.groups

@@ -3,7 +3,6 @@ import cli
 import io
 import ./compiler { Program }
 import ./listing
-import ./parser
 import ./python
 import ./source { Problem, Rejected }
 import ./tracer { Request }
@@ -32,7 +31,7 @@ fn report_problems(file: cli.File, severity: Str, problems: [Problem]) {
 }
 
 fn load(file: cli.File) -> Program {
-  program = compiler.compile(parser.parse(io.read_text(file.path()))) catch e {
+  program = compiler.compile_text(io.read_text(file.path())) catch e {
     match e {
       io.Error(error) => fail Exit { code: io.report(exit_bad_input, "routec: {error}") }
       Problem(problem) => report_problems(file, "error", [problem])

@@ -16,6 +16,11 @@ pub spec fn depth(statements: [Statement], line: Int) -> Int {
   }
 }
 
+// Whether each } on the first `count` lines has a group to close.
+pub spec fn is_balanced(statements: [Statement], count: Int) -> Bool {
+  every line in 0..=count { depth(statements, line) >= 0 }
+}
+
 // Whether the route's line is inside the group that holds the other line, at any depth. It is if
 // going from one to the other, up or down, never leaves that group.
 pub spec fn covers(statements: [Statement], line: Int, route_line: Int) -> Bool {
@@ -78,11 +83,27 @@ pub spec fn keeps_all(statements: [Statement], count: Int, routes: [Route], step
 
 // The file has the statements' routes and steps, and no others, each in the groups around it.
 pub spec fn is_as_written(file: Source, statements: [Statement]) -> Bool {
-  keeps_all(statements, statements.size, file.routes, file.steps)
+  is_balanced(statements, statements.size)
+    and keeps_all(statements, statements.size, file.routes, file.steps)
     and (every step in file.steps { is_written_step(statements, step) })
     and every route in file.routes {
       is_written_route(statements, route)
         and sees_its_steps(statements, route, file.steps)
         and has_its_checks(statements, route, file.groups)
     }
+}
+
+pub proof fn is_in_a_group(
+  statements: [Statement],
+  line: Int,
+  check: Check,
+  route: Route,
+  groups: [Group],
+) {
+  require has_its_checks(statements, route, groups), is_balanced(statements, statements.size)
+  require lists(statements, line, check), covers(statements, line, route.line)
+  claim any id in route.groups { id < groups.size and groups[id].checks.has(check) }
+
+  prove 0 <= depth(statements, line) <= depth(statements, route.line)
+  prove groups[route.groups[depth(statements, line)]].checks.has(check)
 }

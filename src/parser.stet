@@ -2,8 +2,8 @@
 part proofs/parser
 
 import ./nesting {
-  covers, depth, has_its_checks, is_as_written, is_written_route, is_written_step, keeps_all, lists,
-  sees_its_steps,
+  covers, depth, has_its_checks, is_as_written, is_balanced, is_written_route, is_written_step,
+  keeps_all, lists, sees_its_steps,
 }
 import ./source { Check, Group, Parameter, Problem, Route, Source, Step }
 import ./statement { Part, RouteLine, Statement, StepLine }

@@ -24,7 +24,7 @@ spec fn is_in_order(plan: [Size], route: Route, steps: [Step]) -> Bool {
   }
 }
 
-spec fn runs(check: Check, steps: [Step], plan: [Size]) -> Bool {
+pub spec fn runs(check: Check, steps: [Step], plan: [Size]) -> Bool {
   any id in plan { id < steps.size and steps[id].name == check.step }
 }
 

@@ -1,12 +1,10 @@
-import ./parser
-
 test "the tree tries a literal first, and an endpoint is a straight line" {
-  code = module_for(compiler.compile(parser.parse("""
+  code = module_for(compiler.compile_text("""
     step load needs id provides user, role
     step owner needs role
     GET /\{id:int} -> show needs user check owner
     PUT /me -> save
-    """)))
+    """))
 
   expect code.strip_prefix(runtime.utf8_lossy())?.trim() == """
     def _match(segments, count):

@@ -1,9 +1,7 @@
-import ./parser
-
 const example: [u8] = embed "../examples/projects.routes"
 
 fn traced(method: Str, target_text: Str) -> Text {
-  program = compiler.compile(parser.parse(example.utf8_lossy()))
+  program = compiler.compile_text(example.utf8_lossy())
   explain(program, Request { method, target: target_text }).trim_end()
 }
 

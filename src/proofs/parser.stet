@@ -24,10 +24,6 @@ spec fn home(statements: [Statement], line: Int) -> Int {
   group_at(statements, depth(statements, line), line)
 }
 
-spec fn is_balanced(statements: [Statement], count: Int) -> Bool {
-  every line in 0..=count { depth(statements, line) >= 0 }
-}
-
 spec fn are_around(statements: [Statement], ids: [Size], line: Int) -> Bool {
   ids.size == depth(statements, line) + 1
     and every level, id in ids { id == group_at(statements, level, line) }
