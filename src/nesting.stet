@@ -1,7 +1,7 @@
 // What it means for a line to be written inside a group. This is only for claims. It's told by
 // counting braces, and shares nothing with the parser's stack of open groups. Lines count from 1.
-import ./source { Check, Group, Route, Source, Step }
-import ./statement { Statement }
+import ./source { Check, Group, Parameter, Route, Source, Step }
+import ./statement { Part, Statement }
 
 // How many groups are open at the end of the line.
 pub spec fn depth(statements: [Statement], line: Int) -> Int {
@@ -34,10 +34,40 @@ pub spec fn lists(statements: [Statement], line: Int, check: Check) -> Bool {
   0 < line <= statements.size and statements[line - 1] is :checks(checks) and checks.has(check)
 }
 
+// The paths of the groups that open on the first `count` lines and are still open at this one.
+pub spec fn prefix_for(statements: [Statement], count: Int, line: Int) -> [Part] {
+  decreases max(count, 0)
+
+  if count <= 0 or count > statements.size { return [] }
+  outer = prefix_for(statements, count - 1, line)
+  if statements[count - 1] is :open_group(prefix) and covers(statements, count, line) {
+    outer + prefix
+  } else {
+    outer
+  }
+}
+
+// The route's pattern is the parts' segments, and each parameter is where its name is written.
+pub spec fn has_path(route: Route, parts: [Part]) -> Bool {
+  route.pattern == parts.map(part => part.segment) and lists_parameters(route.parameters, parts)
+}
+
+pub spec fn lists_parameters(parameters: [Parameter], parts: [Part]) -> Bool {
+  (every parameter in parameters {
+    parameter.position < parts.size
+      and parts[parameter.position].name == parameter.name
+      and parts[parameter.position].segment == :parameter(parameter.kind)
+  })
+    and every at, part in parts {
+      part.segment is :literal(_) or any parameter in parameters { parameter.position == at }
+    }
+}
+
 pub spec fn is_written_route(statements: [Statement], route: Route) -> Bool {
   0 < route.line <= statements.size
     and statements[route.line - 1] is :route(written)
     and route.method == written.method
+    and has_path(route, prefix_for(statements, route.line, route.line) + written.parts)
     and route.handler == written.handler
     and route.needs == written.needs
     and route.checks == written.checks

@@ -3,7 +3,7 @@ part proofs/parser
 
 import ./nesting {
   covers, depth, has_its_checks, is_as_written, is_balanced, is_written_route, is_written_step,
-  keeps_all, lists, sees_its_steps,
+  keeps_all, lists, lists_parameters, prefix_for, sees_its_steps,
 }
 import ./source { Check, Group, Parameter, Problem, Route, Source, Step }
 import ./statement { Part, RouteLine, Statement, StepLine }
@@ -25,10 +25,12 @@ fn nest(statements: [Statement]) -> Source {
   for index, written in statements {
     invariant is_balanced(statements, index) and open.size == depth(statements, index) + 1
     invariant every level, group in open { group.id == group_at(statements, level, index) }
+    invariant are_prefixes_kept(statements, index, open)
     invariant keeps_all(statements, index, routes, steps)
     invariant are_routes_placed(statements, routes) and are_steps_placed(statements, steps)
     invariant are_checks_placed(statements, index, groups)
 
+    proof spells_prefix(statements, index, open)
     line = index + 1
     innermost = open[open.size - 1].id
     match written {
@@ -83,8 +85,12 @@ fn place_route(written: RouteLine, open: [OpenGroup], line: Int) -> Route {
 }
 
 fn parameters_of(parts: [Part], line: Int) -> List<Parameter> {
+  claim if succeeds { lists_parameters(result, parts) }
+
   var parameters = List<Parameter>(), names = Set<Text>()
   for position, part in parts {
+    invariant lists_parameters(parameters, parts[..position])
+
     :parameter(kind) = part.segment else continue
     if not names.add(part.name) {
       fail Problem { line, message: "this route's whole path has two parameters named {part.name}" }

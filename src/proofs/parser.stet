@@ -143,3 +143,55 @@ proof fn checks_are_had(statements: [Statement], route: Route, groups: [Group]) 
     covers_its_group(statements, line, level, route.line)
   }
 }
+
+spec fn joined(open: [OpenGroup]) -> [Part] { open.flat_map(group => group.prefix) }
+
+// Each open group, with those outside it, spells out the prefix of the line that opened it.
+spec fn are_prefixes_kept(statements: [Statement], count: Int, open: [OpenGroup]) -> Bool {
+  every level, group in open {
+    0 <= group.line <= count
+      and depth(statements, group.line) == level
+      and covers(statements, group.line, count)
+      and joined(open[..level + 1]) == prefix_for(statements, group.line, group.line)
+  }
+}
+
+// The groups that are open at `from` stay open as far as `to`.
+proof fn prefix_stays(statements: [Statement], count: Int, from: Int, to: Int) {
+  require 0 <= count <= from <= to <= statements.size, covers(statements, from, to)
+  claim prefix_for(statements, count, to) == prefix_for(statements, count, from)
+  decreases count
+
+  if count > 0 {
+    prefix_stays(statements, count - 1, from, to)
+    prove covers(statements, count, to) == covers(statements, count, from)
+  }
+}
+
+// Back at the depth of `from`, every group that opened since has closed.
+proof fn prefix_returns(statements: [Statement], count: Int, from: Int, to: Int) {
+  require 0 <= from <= count <= to <= statements.size, covers(statements, from, to)
+  require depth(statements, from) == depth(statements, to)
+  claim prefix_for(statements, count, to) == prefix_for(statements, from, from)
+  decreases count
+
+  if count == from {
+    prefix_stays(statements, from, from, to)
+  } else {
+    prefix_returns(statements, count - 1, from, to)
+    prove depth(statements, count - 1) >= depth(statements, to)
+  }
+}
+
+proof fn spells_prefix(statements: [Statement], count: Int, open: [OpenGroup]) {
+  require 0 <= count < statements.size, are_prefixes_kept(statements, count, open)
+  require 0 < open.size == depth(statements, count) + 1
+  claim match statements[count] {
+    :open_group(prefix) => prefix_for(statements, count + 1, count + 1) == joined(open) + prefix
+    :route(_) => prefix_for(statements, count + 1, count + 1) == joined(open)
+    else => true
+  }
+
+  prefix_returns(statements, count, open[open.size - 1].line, count)
+  if statements[count] is not :close_group { prefix_stays(statements, count, count, count + 1) }
+}
