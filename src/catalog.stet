@@ -51,11 +51,6 @@ pub fn Catalog.new(steps: [Step]) -> Catalog {
   var by_name = Map<Text, Size>(), problems = List<Problem>()
   var providers = Map<(Size, Text), List<Size>>()
   for id, step in steps {
-    invariant every seen in 0..id { is_listed(providers, steps[seen], seen) }
-    invariant if problems.is_empty() {
-      every seen in 0..id { by_name.get(steps[seen].name) == seen }
-    }
-
     if by_name.get(step.name) is some(earlier) {
       message = "there's already a step named {step.name} (line {steps[earlier].line})"
       problems.push(Problem { line: step.line, message })

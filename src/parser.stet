@@ -23,9 +23,12 @@ fn nest(statements: [Statement]) -> Source {
   var groups: List<Group> = [Group {}], steps = List<Step>(), routes = List<Route>()
   var open: List<OpenGroup> = [OpenGroup { id: 0, prefix: [], line: 0 }]
   for index, written in statements {
+    // The stack holds the groups around this line, and spells out their paths.
+    invariant are_prefixes_kept(statements, index, open)
     invariant is_balanced(statements, index) and open.size == depth(statements, index) + 1
     invariant every level, group in open { group.id == group_at(statements, level, index) }
-    invariant are_prefixes_kept(statements, index, open)
+
+    // All that's on the lines above was kept, and put in its own group.
     invariant keeps_all(statements, index, routes, steps)
     invariant are_routes_placed(statements, routes) and are_steps_placed(statements, steps)
     invariant are_checks_placed(statements, index, groups)
@@ -89,8 +92,6 @@ fn parameters_of(parts: [Part], line: Int) -> List<Parameter> {
 
   var parameters = List<Parameter>(), names = Set<Text>()
   for position, part in parts {
-    invariant lists_parameters(parameters, parts[..position])
-
     :parameter(kind) = part.segment else continue
     if not names.add(part.name) {
       fail Problem { line, message: "this route's whole path has two parameters named {part.name}" }

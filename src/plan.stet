@@ -167,12 +167,8 @@ fn schedule_needs(edit done: Set<Size>, route: Route, catalog: Catalog) {
   claim (old done).keys().is_prefix_of(done.keys())
   claim every id in done { (old done).has(id) or is_for_handler(id, route, steps) }
 
-  for at, need in route.needs {
+  for need in route.needs {
     invariant (old done).keys().is_prefix_of(done.keys())
-    invariant every id in done { (old done).has(id) or is_for_handler(id, route, steps) }
-    invariant every seen in route.needs[..at] {
-      is_available(seen, route, steps, done.keys(), done.size)
-    }
 
     if catalog.origin(need, route, route.handler) is :step(id) {
       schedule(id, edit done, route, catalog)

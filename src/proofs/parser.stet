@@ -133,7 +133,6 @@ proof fn checks_are_had(statements: [Statement], route: Route, groups: [Group]) 
   require 0 < route.line <= statements.size, are_around(statements, route.groups, route.line)
   claim has_its_checks(statements, route, groups)
 
-  opened_grows(statements, route.line, statements.size)
   prove every line in 1..=statements.size {
     every level, id in route.groups {
       (home(statements, line) == id)
@@ -162,10 +161,7 @@ proof fn prefix_stays(statements: [Statement], count: Int, from: Int, to: Int) {
   claim prefix_for(statements, count, to) == prefix_for(statements, count, from)
   decreases count
 
-  if count > 0 {
-    prefix_stays(statements, count - 1, from, to)
-    prove covers(statements, count, to) == covers(statements, count, from)
-  }
+  if count > 0 { prefix_stays(statements, count - 1, from, to) }
 }
 
 // Back at the depth of `from`, every group that opened since has closed.
@@ -179,7 +175,6 @@ proof fn prefix_returns(statements: [Statement], count: Int, from: Int, to: Int)
     prefix_stays(statements, from, from, to)
   } else {
     prefix_returns(statements, count - 1, from, to)
-    prove depth(statements, count - 1) >= depth(statements, to)
   }
 }
 
