@@ -61,28 +61,36 @@ the path as it was sent, still percent-encoded. It returns what the handler does
 `app` is your module, with a plain function for each step and handler, such as
 `load_project(request, id)`. A step returns what it provides, as a tuple if there are several
 values. **To refuse a request, it raises an exception.** A name that's a Python keyword gets a
-trailing underscore.
+trailing underscore, and so does one like `class_`, which would then clash.
 
 ## What's proved, and what isn't
 
-These are proved for any parsed file that's accepted, and any method and decoded path, of the
-router and the step sequences that all three commands print from:
-- A request only reaches a route that has its method and matches its whole path.
-- Against any matching route whose path differs, that route has a literal wherever the other does,
-  and at least one more. A route that wins the path and has the method always gets the request, so
-  no tie or duplicate is accepted.
-- A path is unknown exactly when no route matches it. So what's left for 405 is a winning path that
-  lacks the method.
-- No step runs twice. Each need of a step or a handler is a parameter, or comes from an earlier step.
-- The route's own checks, and those of each of its groups, are all in its sequence.
+The proofs start from the statement that's read from each line, and from a request's method and
+decoded segments. They end at the router and the step sequences that all three commands print from.
+These hold for any file that's accepted:
+- **Nesting.** No route or step is lost or made up. A route's path is that of each group that it's
+  written inside, and then its own. It gets the checks, and can use the steps, of just those groups.
+- **Matching.** A request only reaches a route that has its method and matches its whole path.
+- **Ranking.** Against any matching route whose path differs, that route has a literal wherever the
+  other does, and at least one more. A route that wins the path and has the method always gets the
+  request, so no tie or duplicate is accepted.
+- **404 and 405.** A path is unknown exactly when no route matches it. A 405 is about the winning
+  path, which has no route for the method, and the methods that it allows are exactly that path's.
+- **Steps.** No step runs twice, outside its group, or unless a check or the handler depends on it.
+  Each need of a step or a handler has exactly one origin: a parameter, or an earlier step.
+- **Checks.** A route's own checks are in its sequence, and so is each check that's written in a
+  group around it, above or below. They rank from the outermost group inward, with the route's own
+  last. Until a check has run, nothing runs but the checks ahead of it, and what it or they depend on.
 
 These are only tested:
-- Reading the file, including which groups a route is inside. Splitting and decoding a path, and
-  what counts as an int or a uuid.
-- That a file is only rejected for good reason, and that no unneeded step runs (both against simple
-  models). The order among checks, which steps a group can see, and that a need has just one provider.
-- All that's printed, including a 405's allowed methods. The Python is run, and compared with the
-  trace on random apps.
+- Reading the words of one line. Splitting and decoding a path, and what counts as an int or a uuid.
+- That a file is only rejected for good reason, against simple models. A compiler that rejected
+  every file would satisfy the proofs.
+- That one group's checks rank in the order that they're written, and that needs are met in theirs.
+- All that's printed, so **nothing is proved of the Python itself.** On 600 random apps, its calls
+  and their arguments are compared with a model, and its answers and steps with the trace. Cases by
+  hand cover odd methods and targets, Python's own names, and a path of 50,000 segments. It's run on
+  the Python at hand, and only its syntax is checked against 3.8's.
 - That the commands finish without a panic. 100,000 routes take about a second.
 
 The printed code checks at run time that a step isn't async or a generator, and that one that
