@@ -80,7 +80,8 @@ These hold for any file that's accepted:
   Each need of a step or a handler has exactly one origin: a parameter, or an earlier step.
 - **Checks.** A route's own checks are in its sequence, and so is each check that's written in a
   group around it, above or below. They rank from the outermost group inward, with the route's own
-  last. Until a check has run, nothing runs but the checks ahead of it, and what it or they depend on.
+  last. Until a check has run, nothing runs but the checks ahead of it, and the steps that it or
+  they depend on.
 
 These are only tested:
 - Reading the words of one line. Splitting and decoding a path, and what counts as an int or a uuid.
