@@ -106,6 +106,19 @@ for name, step, expected in [
     assert type(failure_of(dispatch, app, "GET", "/")) is expected, (name, step)
     assert handled == ["allowed"], (name, step)
 
+# A dict's keys aren't taken for a step's values, where "is_admin" would count as true.
+dispatch = compiled("""
+    step sign_in provides user, is_admin
+    step require_admin needs is_admin
+    GET / -> panel check require_admin
+""")
+app = SimpleNamespace(
+    sign_in=lambda _: {"user": "guest", "is_admin": False},
+    require_admin=lambda request, is_admin: None if is_admin else refuse(request),
+    panel=lambda _: "secret",
+)
+assert type(failure_of(dispatch, app, "GET", "/")) is TypeError
+
 # No step runs for a request that isn't routed, so `app` isn't needed.
 assert failure_of(dispatch, None, "GET", "/%").status == 400
 assert failure_of(dispatch, None, "GET", "/a").status == 404
