@@ -2,6 +2,7 @@
 """Runs the code that $PROGRAM prints, on cases that are written by hand."""
 import ast
 import builtins
+import collections
 import keyword
 import os
 import subprocess
@@ -118,6 +119,31 @@ app = SimpleNamespace(
     panel=lambda _: "secret",
 )
 assert type(failure_of(dispatch, app, "GET", "/")) is TypeError
+
+# Whatever a step returns, the handler gets just the values that README.md says it stands for, or
+# doesn't run: nothing for None, one value as it is, and several from a tuple of that many.
+containers = [
+    tuple, dict.fromkeys, set, frozenset, "".join, list, iter, reversed, collections.deque,
+    collections.Counter, lambda items: dict.fromkeys(items).keys(), lambda _: None,
+    lambda items: "".join(items).encode(), lambda items: range(len(items)),
+    lambda items: collections.namedtuple("Row", list(items))(*items),
+]
+for count in range(5):
+    listed = ", ".join(f"v{n}" for n in range(count))
+    provides, needs = (f"provides {listed}", f"needs {listed}") if count else ("", "")
+    dispatch = compiled(f"step load {provides}\nGET / -> home {needs} check load")
+    sizes = (count, count + 1, max(count - 1, 0))
+    for result in [make("abcde"[:size]) for make in containers for size in sizes]:
+        app = SimpleNamespace(load=lambda _: result, home=lambda _, *values: values)
+        if count == 0 and result is None:
+            assert dispatch(app, "GET", "/") == ()
+        elif count == 1:
+            assert dispatch(app, "GET", "/") == (result,), result
+        elif count > 1 and isinstance(result, tuple) and len(result) == count:
+            assert dispatch(app, "GET", "/") == result, result
+        else:
+            expected = ValueError if count > 1 and isinstance(result, tuple) else TypeError
+            assert type(failure_of(dispatch, app, "GET", "/")) is expected, (count, result)
 
 # No step runs for a request that isn't routed, so `app` isn't needed.
 assert failure_of(dispatch, None, "GET", "/%").status == 400
