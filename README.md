@@ -94,5 +94,6 @@ These are only tested:
   the Python at hand, and only its syntax is checked against 3.8's.
 - That the commands finish without a panic. 100,000 routes take about a second.
 
-The printed code checks at run time that a step isn't async or a generator, and that one that
-provides nothing returns None. Either mistake raises TypeError, and the handler doesn't run.
+The printed code checks at run time that a step isn't async or a generator, that one that provides
+nothing returns None, and that one that provides several values returns a tuple. Each mistake raises
+TypeError, and the handler doesn't run.

@@ -122,13 +122,11 @@ fn write_endpoint(edit code: Text, route: Route, steps: [Step]) {
   for step in steps {
     made = call(step.name, step.needs)
     targets = step.provides.map(value => variable(value)).join(", ")
-    code.add(
-      if targets.is_empty() {
-        "    _expect_none({made})\n"
-      } else {
-        "    {targets} = _expect_value({made})\n"
-      }
-    )
+    code.add(match step.provides.size {
+      0 => "    _expect_none({made})\n"
+      1 => "    {targets} = _expect_value({made})\n"
+      else => "    {targets} = _expect_tuple({made})\n"
+    })
   }
 
   code.add("    return {call(route.handler, route.needs)}\n")

@@ -20,7 +20,7 @@ test "the tree tries a literal first, and an endpoint is a straight line" {
     def _show_line_3(app, request, segments):
         # GET /\{id:int}
         id = int(segments[0])
-        user, role = _expect_value(app.load(request, id))
+        user, role = _expect_tuple(app.load(request, id))
         _expect_none(app.owner(request, role))
         return app.show(request, user)
 

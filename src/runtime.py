@@ -88,3 +88,10 @@ def _expect_value(result):
     if _inspect.isawaitable(result) or _inspect.isgenerator(result) or _inspect.isasyncgen(result):
         raise TypeError("a step has to be a plain function")
     return result
+
+
+def _expect_tuple(result):
+    # Otherwise a dict would be unpacked as its keys, a str as its letters, and a set in any order.
+    if not isinstance(_expect_value(result), tuple):
+        raise TypeError("a step that provides several values has to return a tuple")
+    return result
