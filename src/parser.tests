@@ -55,6 +55,10 @@ test "a check can't be lost in a comment that ends with a lone CR" {
   expect parse("# admins only\r\ncheck admin\n").groups[0].checks.size == 1
 }
 
+test "nor in one that ends with a Unicode line separator" {
+  expect problem_in("# admins only\u{2028}check admin\n") == "1: this line has a control character"
+}
+
 test "groups have to be balanced" {
   expect problem_in("group /a") == "1: expected a path or \{, but found nothing"
   expect problem_in("group /a \{\ngroup \{\n}") == "1: this group is never closed with }"
