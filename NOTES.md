@@ -36,6 +36,7 @@
 - A check covers the routes that are written inside its group, and not others with the same prefix.
 - A step's needs, and a check's name, are only verified for the routes that use them. So a cycle
   among steps that never run only gets their warnings.
-- A line ends with LF or CR LF. A lone CR is an error even in a comment, since it can hide a check.
+- A line ends with LF or CR LF. Any other line break, or control character but a tab, is an error
+  even in a comment, since it can hide a check.
 - Reading stops at the first syntax error. After that stage, errors are reported together, in the
   order of their lines, with at most one about each route's checks and needs.

@@ -1,5 +1,6 @@
 // Reads each line of a routes file by itself. README.md describes the statements.
 import scan { Scanner }
+import unicode
 import ./pattern { Kind, Segment }
 import ./source { Check }
 import ./target
@@ -43,9 +44,9 @@ pub fn read_all(text: Str) -> List<Statement> {
 }
 
 fn read_line(written: Str, line: Int) -> Statement {
-  // An editor may show a lone CR as a line break, and so a check where this would see a comment.
   (code, _) = written.cut('#')
-  if written.has('\r') or code.char_list().any(c => c != '\t' and c.is_unsafe_to_print()) {
+  if written.char_list().any(can_hide_a_check)
+      or code.char_list().any(c => c != '\t' and c.is_unsafe_to_print()) {
     fail Mistake { message: "this line has a control character" }
   }
 
@@ -65,6 +66,12 @@ fn read_line(written: Str, line: Int) -> Statement {
   }
 
   statement
+}
+
+// An editor or a terminal may break or redraw the line here, and so show a check where this would
+// see a comment.
+fn can_hide_a_check(c: Char) -> Bool {
+  c != '\t' and unicode.category(c) is :control | :line_separator | :paragraph_separator
 }
 
 fn read_prefix(edit input: Scanner) -> List<Part> {
