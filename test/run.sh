@@ -21,6 +21,10 @@ test "$code" = 2
 test ! -s out
 grep -q "^routec: standard input isn't UTF-8$" err
 
+# A path in an argument is traced as it is. With a space after it, this one isn't /api/users/me.
+"$PROGRAM" trace "$example" GET '/api/users/me ' > out
+grep -q '^GET /api/users/me  -> show_user$' out
+
 # A build that saves the code mustn't take half of it for the whole. Not every system has /dev/full.
 if [ -w /dev/full ]; then
   code=0
