@@ -3,14 +3,15 @@
 import os
 import subprocess
 import unicodedata
+from types import SimpleNamespace
 
 CHARACTERS = [chr(code) for code in range(0x110000) if not 0xD800 <= code <= 0xDFFF]
 
 
-def routec(command, routes, stdin=""):
+def routec(command, routes, *request, stdin=""):
     with open("app.routes", "wb") as file:
         file.write(routes.encode())
-    arguments = [os.environ["PROGRAM"], command, "app.routes"]
+    arguments = [os.environ["PROGRAM"], command, "app.routes", "--", *request]
     return subprocess.run(arguments, input=stdin, capture_output=True, encoding="utf-8")
 
 
@@ -33,3 +34,35 @@ assert not accepted, f"{len(accepted)} were accepted: {accepted}"
 harmless = "".join(char for char in CHARACTERS if char != "\n" and not can_hide_a_check(char))
 listing = routec("list", f"step admin\n# {harmless}\ncheck admin\nGET / -> panel")
 assert (listing.stdout, listing.stderr) == ("GET  /  admin -> panel\n", ""), listing
+
+# A method and a path that are given as arguments get one trace, with the printed code's answer.
+ROUTES = "GET /me -> show_me\nGET /{name:text} -> show_user\nGET /n/{id:int} -> show_number"
+module = {}
+exec(routec("code", ROUTES).stdout, module)
+
+
+def answer_to(method, target):
+    names = ["show_me", "show_user", "show_number"]
+    app = SimpleNamespace(**{name: lambda _, name=name: name for name in names})
+    try:
+        return module["dispatch"](app, method, target)
+    except (module["MalformedPath"], module["UnknownPath"], module["UnsupportedMethod"]) as error:
+        return str(error.status)
+
+
+requests = [("", ""), ("", "/me"), ("GET", ""), ("", "GET /me"), ("GET", "/me\nGET /me")]
+for char in CHARACTERS[1:128] + list("\x85\xa0\u2028\ufeff\U0010fe80"):
+    requests += [(f"{char}GET", "/me"), (f"GET{char}", "/me")]
+    requests += [("GET", f"{char}/me"), ("GET", f"/m{char}e"), ("GET", f"/me{char}")]
+wrong = []
+for request in requests:
+    trace = routec("trace", ROUTES, *request)
+    headlines = [line for line in trace.stdout.split("\n") if " -> " in line]
+    if [line.split(" -> ")[1].split()[0] for line in headlines] != [answer_to(*request)]:
+        wrong.append(request)
+assert not wrong, f"{len(wrong)} were traced wrongly: {wrong}"
+
+# Bytes that aren't UTF-8 are unreadable input, as they are on standard input.
+for request in [("GET", b"/\xff"), ("GET", b"/\xed\xa0\x80"), (b"G\xc3", "/me"), (b"GET /\xff",)]:
+    trace = routec("trace", ROUTES, *request)
+    assert (trace.returncode, trace.stdout) == (2, ""), trace
