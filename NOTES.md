@@ -30,6 +30,8 @@
   as well as requests, so a text parameter can hold a slash.
 - A request gets 400 if it doesn't start with `/`, has a bad escape, isn't UTF-8 once it's decoded,
   or has a `.` or `..` segment.
+- `trace` takes a method and a path in two arguments exactly as they are, spaces and all. A line of
+  input, or a single argument, is split at its spaces. A request that isn't UTF-8 exits with 2.
 - A literal can't start with `:` or contain `{ } < > * ?`, unless they're percent-encoded.
 - A name is an ASCII letter followed by letters, digits and underscores. Steps' names are unique in
   the file, a handler can't be a step, and a route's whole path can't repeat a parameter's name.

@@ -1,11 +1,12 @@
 // The routec command. It reads a routes file, and prints what the other modules make of it.
 import cli
 import io
+import system
 import ./compiler { Program }
 import ./listing
 import ./python
 import ./source { Problem, Rejected }
-import ./tracer { Request }
+import ./tracer { BadRequestLine, Request }
 
 // Compiles nested routes into one matching tree, and a sequence of steps for each endpoint.
 data Options { command: Command }
@@ -46,12 +47,20 @@ fn load(file: cli.File) -> Program {
 }
 
 fn read_requests(words: [Text]) -> List<Request> {
-  text = if words.is_empty() { read_input() } else { words.join(" ") }
-  tracer.parse_requests(text) catch e {
+  {
+    if words.is_empty() { return tracer.parse_requests(read_input()) }
+    [tracer.parse_arguments(words.map(word => as_typed(word)))]
+  } catch BadRequestLine(e) {
     fail Exit {
       code: io.report(exit_bad_input, "routec: expected a method and a path, but found {e.text}"),
     }
   }
+}
+
+// In an argument, bytes that aren't UTF-8 have been swapped for characters that stand for them.
+fn as_typed(argument: Str) -> Text {
+  system.raw_name_bytes(argument).into_text()
+    else fail Exit { code: io.report(exit_bad_input, "routec: the request isn't UTF-8") }
 }
 
 fn read_input() -> Text {

@@ -54,12 +54,13 @@ test "a step that never runs gets a warning" with scenarios {
 test "trace takes a request from its arguments, or several from its input" with scenarios {
   found = "GET / -> home\n  matches  /  line 1\n  handler  home\n"
   with_routes("GET / -> home", () => {
-    expect run_command("trace app GET /").stdout == found
+    expect run_command("trace app {each("GET /", "'GET /'")}").stdout == found
     expect run_command("trace app", input: "# samples\nGET /a\n\nGET /\n")
       == CommandResult { stdout: "GET /a -> 404 unknown path\n\n{found}" }
 
     stderr = "routec: expected a method and a path, but found \"GET / x\"\n"
     expect run_command("trace app GET / x") == CommandResult { exit_code: 2, stderr }
+    expect run_command("trace app ''").exit_code == 2
   })
 }
 

@@ -33,6 +33,15 @@ pub fn parse_requests(text: Str) -> List<Request> {
   requests
 }
 
+// Takes a method and a path exactly as they're given, or else splits one argument that holds both.
+pub fn parse_arguments(arguments: [Text]) -> Request {
+  match arguments {
+    [method, target] => Request { method, target }
+    [line] if line.words().list() is [method, target] => Request { method, target }
+    else => fail BadRequestLine { text: arguments.join(" ") }
+  }
+}
+
 pub fn explain(program: Program, request: Request) -> Text {
   Trace { verdict, paths, calls } = follow(program, request)
   headline = printf.replace_control_chars("{request.method} {request.target} -> {verdict}")
