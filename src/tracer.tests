@@ -45,3 +45,9 @@ test "a request can't forge a line of the trace, or control the terminal" {
   output = traced("GET", "/api/users/a%0A%1B\u{1b}")
   expect output.lines().size == 5 and not output.has(0x1b)
 }
+
+// A path that's pasted from a document often ends with this left-to-right mark.
+test "a trace doesn't drop an invisible character from a value" {
+  expect traced("GET", "/api/projects/7%E2%80%8E").ends_with(`"7\U0000200e" isn't an int`)
+  expect traced("GET", "/api/users/me%E2%80%8E").contains(`= "me\U0000200e"`)
+}
