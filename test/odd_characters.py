@@ -1,9 +1,11 @@
 #!/usr/bin/env python3
 """Gives $PROGRAM every Unicode character, and checks that what a person sees is what it acts on."""
+import ast
 import os
 import subprocess
 import unicodedata
 from types import SimpleNamespace
+from urllib.parse import quote
 
 CHARACTERS = [chr(code) for code in range(0x110000) if not 0xD800 <= code <= 0xDFFF]
 
@@ -66,3 +68,23 @@ assert not wrong, f"{len(wrong)} were traced wrongly: {wrong}"
 for request in [("GET", b"/\xff"), ("GET", b"/\xed\xa0\x80"), (b"G\xc3", "/me"), (b"GET /\xff",)]:
     trace = routec("trace", ROUTES, *request)
     assert (trace.returncode, trace.stdout) == (2, ""), trace
+
+
+def value_shown_by(text):
+    """What a reader takes a trace's text for, if there's nothing in it that they can't see."""
+    unseen = {"Cc", "Cf", "Co", "Zl", "Zp", "Zs"}
+    assert not any(c != " " and unicodedata.category(c) in unseen for c in text), ascii(text)
+    assert not set(text) & set("\u034f\u3164\ufe0f") and text == text.strip(), ascii(text)
+    return ast.literal_eval(text) if text.startswith('"') else text
+
+
+# A trace shows just the value that a parameter gets, or that doesn't suit its type.
+values = ["".join(CHARACTERS[at : at + 500]) for at in range(0, len(CHARACTERS), 500)]
+values += ["me ", " me", '"me"', "\\n", "%41", "a -> b"]
+for start, before, after in [("/", " = ", ""), ("/n/", ": ", " isn't an int")]:
+    lines = "".join(f"GET {start}{quote(value, safe='')}\n" for value in values)
+    traces = routec("trace", ROUTES, stdin=lines).stdout.split("\n\n")
+    for value, trace in zip(values, traces, strict=True):
+        [row] = [row for row in trace.split("\n") if row.startswith(("  param ", "  misses "))]
+        shown = row.partition(before)[2].removesuffix(after)
+        assert value_shown_by(shown) == value, f"{value!a:.40} is shown as {shown!a:.40}"
