@@ -32,6 +32,7 @@
   or has a `.` or `..` segment.
 - `trace` takes a method and a path in two arguments exactly as they are, spaces and all. A line of
   input, or a single argument, is split at its spaces. A request that isn't UTF-8 exits with 2.
+- A trace quotes a text value as Python would read it, with an escape for each unseen character.
 - A literal can't start with `:` or contain `{ } < > * ?`, unless they're percent-encoded.
 - A name is an ASCII letter followed by letters, digits and underscores. Steps' names are unique in
   the file, a handler can't be a step, and a route's whole path can't repeat a parameter's name.

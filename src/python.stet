@@ -161,12 +161,16 @@ fn variable(name: Str) -> Text {
   if own_names.has(name.trim_end_chars("_")) { "{name}_" } else { function(name) }
 }
 
-fn quoted(text: Str) -> Text {
+// The code's own literals are ASCII.
+fn quoted(text: Str) -> Text { string_literal(text, char => char is ' '..='~') }
+
+// A Python string, in which each character that isn't kept is written as an escape.
+pub fn string_literal(text: Str, keeps: fn(Char) -> Bool) -> Text {
   var literal = "\""
   for char in text.chars {
     if char is '"' | '\\' {
       literal.add("\\{char}")
-    } else if char is ' '..='~' {
+    } else if keeps(char) {
       literal.push_char(char)
     } else {
       literal.add("\\U{Int(char).hex(8)}")

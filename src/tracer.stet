@@ -4,6 +4,7 @@ import unicode
 import ./compiler { Program }
 import ./pattern { exactly }
 import ./plan { checks_on }
+import ./python
 import ./source { Route }
 import ./target
 
@@ -82,11 +83,18 @@ fn call_rows(program: Program, path: [Text], at: Size) -> List<Row> {
   route = program.router.routes[at]
   var rows = List<Row>(), handler: Row = ["handler", route.handler]
   for parameter in route.parameters {
-    rows.push(["param", parameter.name, "= {path[parameter.position]}"])
+    value = path[parameter.position]
+    shown = if parameter.kind is :text { quoted(value) } else { value }
+    rows.push(["param", parameter.name, "= {shown}"])
   }
 
   if not route.needs.is_empty() { handler.push("gets {route.needs.join(", ")}") }
   rows + step_rows(program, at) + [handler]
+}
+
+// A character that can't be seen is escaped, since it may be why a request went where it did.
+fn quoted(value: Str) -> Text {
+  python.string_literal(value, c => unicode.is_printable(c) and not unicode.is_default_ignorable(c))
 }
 
 // The paths that the winner beat, and those that only missed by a parameter's type.
@@ -95,7 +103,7 @@ fn rival_rows(program: Program, path: [Text], winner: Route?) -> List<Row> {
   for id in program.router.matcher.tree.candidates(exactly(path)) {
     rival = program.router.first_route(id)
     if rival.parameters.first_where(one => not one.kind.accepts(path[one.position])) is some(miss) {
-      reason = "\"{path[miss.position]}\" isn't {miss.kind.description}"
+      reason = "{quoted(path[miss.position])} isn't {miss.kind.description}"
       rows.push(["misses", rival.path, "line {rival.line}: {reason}"])
     } else if winner is some(best) and best.pattern != rival.pattern {
       rows.push(["beats", rival.path, "line {rival.line}: a literal beats a parameter"])

@@ -51,3 +51,5 @@ test "a trace doesn't drop an invisible character from a value" {
   expect traced("GET", "/api/projects/7%E2%80%8E").ends_with(`"7\U0000200e" isn't an int`)
   expect traced("GET", "/api/users/me%E2%80%8E").contains(`= "me\U0000200e"`)
 }
+
+expect traced("GET", "/api/users/Zo%C3%AB%20Li").contains(`= "Zoë Li"`)

@@ -7,6 +7,7 @@ import collections
 import os
 import random
 import subprocess
+from ast import literal_eval
 
 from app_model import METHODS, TYPES, App, Faulty, parameters, segments_of, verdict, winners
 
@@ -146,8 +147,8 @@ def compare(app, routes, module, method, target, trace):
     [route] = [route for route in routes if route.name == handler]
     assert rows[0] == ["matches", route.path(), "line", str(route.line)], trace
     given = [(name, segments[at]) for name, (at, _) in parameters(route.parts).items()]
-    if all(value.isprintable() and " " not in value for _, value in given):
-        assert [(row[1], row[3]) for row in rows if row[0] == "param"] == given, trace
+    shown = [line.split(maxsplit=3)[1::2] for line in details if line.startswith("  param ")]
+    assert [(name, literal_eval(s) if s[0] == '"' else s) for name, s in shown] == given, trace
 
     calls = expected_calls(app, route, segments)
     assert functions.calls == calls, (trace, functions.calls, calls)
