@@ -64,6 +64,18 @@ test "trace takes a request from its arguments, or several from its input" with 
   })
 }
 
+const sample_routes: [u8] = embed "../examples/projects.routes"
+const sample_requests: [u8] = embed "../examples/projects.requests"
+
+// A thorough run damages the samples, and fails if a command then panics.
+test "every command accepts the example" with scenarios {
+  with_routes(sample_routes.utf8_lossy(), () => {
+    command = each("list app", "code app", "trace app")
+    ran = run_command(command, input: sample_requests.utf8_lossy())
+    expect ran.exit_code == 0 and ran.stderr == "" and ran.stdout.contains("delete_project")
+  })
+}
+
 test "a syntax error exits with 1" with scenarios {
   with_routes("GET /a -> b\n}", () => {
     stderr = "app:2: error: there's no group for this } to close\n"
