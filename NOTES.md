@@ -10,6 +10,17 @@
   path", so it doesn't. Given `GET /users/me` and `DELETE /users/{name:text}`, the request
   `DELETE /users/me` gets 405, and doesn't delete a user called "me". For the same reason, two paths
   that tie are rejected even if their methods differ.
+- **May the path supply what a check needs?** It does, by name. So where no step provides `user`,
+  `GET /profiles/{user:text} -> edit check require_admin` is accepted, and the check judges the word
+  in the URL. Parameters could be marked in `needs`, which would change existing files.
+- **Should a check that covers no route be an error?** Given `group /admin {` with only a check in
+  it, and `GET /admin/users` after its `}`, the route is open. There's no warning if another route
+  uses the step. Rejecting that would also reject a group that's still being filled in.
+- **Should a step that provides one value be able to refuse without raising?** None, False and an
+  unentered `@contextmanager` are all passed on as its value, and the handler runs. Refusing them
+  would rule out an optional user, a flag or a transaction as a value.
+- **May a text parameter hold a slash or a control character?** It may. `/files/..%2F..%2Fetc` gives
+  its handler `../../etc`, although `/files/..` gets 400. Refusing it would rule out names like a/b.
 - **What language is the dispatch code in?** The spec doesn't say. It's Python 3.
 
 ## Rules that must always hold
@@ -42,4 +53,5 @@
 - A line ends with LF or CR LF. Any other line break, or control character but a tab, is an error
   even in a comment, since it can hide a check.
 - Reading stops at the first syntax error. After that stage, errors are reported together, in the
-  order of their lines, with at most one about each route's checks and needs.
+  order of their lines, with at most one about each route's checks and needs. While two steps share
+  a name, no route's checks, needs or handler are looked at.

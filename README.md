@@ -49,8 +49,8 @@ a wrong command line or unreadable input, and 3 if output was lost.
   winner has a literal wherever any other does. `/a/{y:text}` and `/{x:text}/b` tie, and are
   rejected until you add `/a/b`. `/{id:int}` and `/{name:text}` always tie.
 
-Duplicate routes, unknown checks, needs with no provider or with several, and cycles are rejected
-too. A step that never runs gets a warning.
+Duplicate routes are rejected too. So are unknown checks, needs with no provider or with several,
+and cycles, if a route uses them. A step that never runs gets a warning.
 
 ## The printed code
 
@@ -85,6 +85,8 @@ These hold for any file that's accepted:
 
 These are only tested:
 - Reading the words of one line. Splitting and decoding a path, and what counts as an int or a uuid.
+- Three short definitions that the claims share with the code: `matches`, `beats` and
+  `has_parameter`. Other claims about matching and ranking don't rely on them, but say less.
 - That a file is only rejected for good reason, against simple models. A compiler that rejected
   every file would satisfy the proofs.
 - That one group's checks rank in the order that they're written, and that needs are met in theirs.
@@ -92,8 +94,12 @@ These are only tested:
   and their arguments are compared with a model, and its answers and steps with the trace. Cases by
   hand cover odd methods and targets, Python's own names, and a path of 50,000 segments. It's run on
   the Python at hand, and only its syntax is checked against 3.8's.
-- That the commands finish without a panic. 100,000 routes take about a second.
+- That the commands finish without a panic. 100,000 routes take about a second, unless thousands of
+  literals stand where thousands of other routes have a parameter. The search for ties is then
+  quadratic: 5,000 pages at both `/page` and `/{lang:text}/page` take 0.3 s, and 50,000 take 30 s.
 
-The printed code checks at run time that a step isn't async or a generator, that one that provides
-nothing returns None, and that one that provides several values returns a tuple. Each mistake raises
-TypeError, and the handler doesn't run.
+The printed code checks what each step returns, on every call. It has to be None if the step
+provides nothing, a tuple if it provides several values, and never an awaitable or a generator.
+Otherwise TypeError is raised, and the handler doesn't run. **A single value isn't checked any
+further.** So a step that provides one doesn't refuse a request by returning None or False, and
+under `@contextmanager` it counts as having run, although its body hasn't.
