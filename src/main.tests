@@ -29,6 +29,44 @@ test "a group's check guards all that's inside it, and nothing else" with scenar
   with_routes(routes, () => { expect run_command("list app") == CommandResult { stdout } })
 }
 
+test "the URL can't say who's signed in" with scenarios {
+  routes = """
+    step require_admin needs user
+    group /admin \{
+      step sign_in provides user
+      check require_admin
+      GET / -> admin_home
+    }
+    GET /profiles/\{user:text} -> edit_profile check require_admin
+    """
+
+  stderr = `app:7: error: in GET /profiles/{user:text}, require_admin needs user, but `
+    + "it would come from the path, although sign_in (line 3) provides it. Rename the parameter\n"
+  with_routes(routes, () => {
+    expect run_command("list app") == CommandResult { exit_code: 1, stderr }
+  })
+}
+
+test "nor can a group's parameter, for a step that the handler only depends on" with scenarios {
+  routes = """
+    step load_inbox needs user provides inbox
+    step count_unread needs inbox provides unread
+    group /people/\{user:int} \{
+      GET /unread -> show_unread needs unread
+    }
+    group /hooks \{
+      step token_user provides user
+      POST /ping -> ping
+    }
+    """
+
+  stderr = `app:4: error: in GET /people/{user:int}/unread, load_inbox needs user, but `
+    + "it would come from the path, although token_user (line 7) provides it. Rename the parameter\n"
+  with_routes(routes, () => {
+    expect run_command("code app") == CommandResult { exit_code: 1, stderr }
+  })
+}
+
 test "each problem is reported once, in the file's order" with scenarios {
   with_routes("GET /a -> a\nGET /a -> b\ncheck typo\nstep c\nGET /c -> c", () => {
     stderr = """
