@@ -24,6 +24,17 @@ spec fn is_in_order(plan: [Size], route: Route, steps: [Step]) -> Bool {
   }
 }
 
+// The URL can't stand in for a step: no step needs a parameter whose name any step provides.
+spec fn has_no_forged_value(plan: [Size], route: Route, steps: [Step]) -> Bool {
+  every id in plan {
+    every parameter in route.parameters {
+      if id < steps.size and steps[id].needs.has(parameter.name) {
+        every other in steps { not other.provides.has(parameter.name) }
+      }
+    }
+  }
+}
+
 pub spec fn runs(check: Check, steps: [Step], plan: [Size]) -> Bool {
   any id in plan { id < steps.size and steps[id].name == check.step }
 }
@@ -99,10 +110,11 @@ spec fn puts_checks_first(plan: [Size], checks: [Check], route: Route, steps: [S
   every rank in 0..checks.size { runs_in_turn(rank, plan, checks, route, steps) }
 }
 
-// The steps are in order, the handler gets all that it needs, no check is left out or put off, and
-// nothing else runs.
+// The steps are in order and get no forged value, the handler gets all that it needs, no check is
+// left out or put off, and nothing else runs.
 pub spec fn prepares(plan: [Size], route: Route, groups: [Group], steps: [Step]) -> Bool {
   is_in_order(plan, route, steps)
+    and has_no_forged_value(plan, route, steps)
     and puts_checks_first(plan, all_checks(route, groups), route, steps)
     and has_no_spare_step(plan, all_checks(route, groups), route, steps)
     and (every need in route.needs { is_available(need, route, steps, plan, plan.size) })

@@ -196,7 +196,10 @@ class App:
                 raise Faulty("a cycle")
             if step is not None and step not in done:
                 for need in step.needs:
-                    run(self.provider(need, route), waiting + [step])
+                    provider = self.provider(need, route)
+                    if provider is None and any(need in other.provides for other in self.steps):
+                        raise Faulty("a forged value")
+                    run(provider, waiting + [step])
                 done.append(step)
 
         for holder in route.group.lineage() + [route]:

@@ -57,15 +57,19 @@ def routec(command, stdin=""):
     return subprocess.run(arguments, input=stdin, capture_output=True, encoding="utf-8")
 
 
-def errors_in(app, routes):
-    """Writes the file with just these routes, and returns its errors about paths, and the rest."""
+def errors_in(text):
+    """Writes the file, and returns its errors about paths, and the rest."""
     with open("app.routes", "w") as file:
-        file.write(app.text(routes))
+        file.write(text)
     code = routec("code")
     errors = [line for line in code.stderr.splitlines() if ": error: " in line]
     assert (code.returncode, bool(code.stdout)) == ((1, False) if errors else (0, True)), code
     clashes = [e for e in errors if " ties with " in e or " matches the same requests " in e]
     return clashes, [error for error in errors if error not in clashes]
+
+
+def lines_of(errors):
+    return [int(error.split(":")[1]) for error in errors]
 
 
 def accepted_routes(app):
@@ -76,17 +80,16 @@ def accepted_routes(app):
             app.plan(route)
             routes.append(route)
         except Faulty as fault:
-            assert errors_in(app, [route])[1], (route.name, fault)
+            assert errors_in(app.text([route]))[1], (route.name, fault)
             seen[str(fault)] += 1
 
     # Only the paths can be at fault now. src/router.tests checks that such a rejection is deserved.
     while True:
-        clashes, others = errors_in(app, routes)
+        clashes, others = errors_in(app.text(routes))
         assert not others, others
         if not clashes:
             return routes
-        lines = {int(error.split(":")[1]) for error in clashes}
-        routes = [route for route in routes if route.line not in lines]
+        routes = [route for route in routes if route.line not in lines_of(clashes)]
 
 
 def compare_listing(app, routes):
@@ -96,6 +99,18 @@ def compare_listing(app, routes):
         assert row.split(maxsplit=2) == [route.method, route.path(), names], row
     unused = [step.name for step in app.steps if not any(step in plan for plan in plans)]
     assert sorted(line.split()[2] for line in listing.stderr.splitlines()) == sorted(unused)
+
+
+def compare_forged_values(app, routes):
+    """An unused step, out of reach, rules out just the routes whose steps need what it provides."""
+    for name in sorted({name for route in routes for name in parameters(route.parts)}):
+        _, errors = errors_in(app.text(routes) + f"group {{\nstep stray provides {name}\n}}")
+        takers = [(r, [step for step in app.plan(r) if name in step.needs]) for r in routes]
+        forged = [(r, steps[0]) for r, steps in takers if steps and name in parameters(r.parts)]
+        assert lines_of(errors) == [route.line for route, _ in forged], (name, errors)
+        for error, (_, step) in zip(errors, forged):
+            assert f" {step.name} needs {name}," in error and " stray " in error, error
+            seen["a forged value"] += 1
 
 
 def draw_request(rng):
@@ -181,6 +196,7 @@ def try_app(app):
     assert traces.returncode == 0, traces.stderr
     for (method, target), trace in zip(requests, traces.stdout.split("\n\n"), strict=True):
         seen[compare(app, routes, module, method, target, trace)] += 1
+    compare_forged_values(app, routes)
 
 
 for seed in range(600):
@@ -194,5 +210,5 @@ for seed in range(600):
 print(dict(seen))
 wanted = ["found", "contested", 400, 404, 405, "a step in a group", "a step that needs a parameter"]
 wanted += [f"a step with {count} values" for count in range(3)]
-wanted += ["no origin", "several origins", "a check out of reach", "a cycle"]
+wanted += ["no origin", "several origins", "a check out of reach", "a cycle", "a forged value"]
 assert all(seen[outcome] >= 100 for outcome in wanted), seen
