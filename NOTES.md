@@ -10,9 +10,6 @@
   path", so it doesn't. Given `GET /users/me` and `DELETE /users/{name:text}`, the request
   `DELETE /users/me` gets 405, and doesn't delete a user called "me". For the same reason, two paths
   that tie are rejected even if their methods differ.
-- **May the path supply what a check needs?** It does, by name. So where no step provides `user`,
-  `GET /profiles/{user:text} -> edit check require_admin` is accepted, and the check judges the word
-  in the URL. Parameters could be marked in `needs`, which would change existing files.
 - **Should a check that covers no route be an error?** Given `group /admin {` with only a check in
   it, and `GET /admin/users` after its `}`, the route is open. There's no warning if another route
   uses the step. Rejecting that would also reject a group that's still being filled in.
@@ -31,6 +28,7 @@
 4. Every step that an endpoint requires runs once, after the steps it depends on. No other step runs.
 5. A group's checks run before the handler of every route inside it, however deeply it's nested.
 6. The printed code does what the trace says it will.
+7. No step is given a parameter under a name that some step in my file provides.
 
 ## Other rules
 - Paths and methods are case-sensitive. Any word in capitals is a method. HEAD and OPTIONS are never

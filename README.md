@@ -52,6 +52,19 @@ a wrong command line or unreadable input, and 3 if output was lost.
 Duplicate routes are rejected too. So are unknown checks, needs with no provider or with several,
 and cycles, if a route uses them. A step that never runs gets a warning.
 
+**A step can't take a parameter whose name any step in the file provides,** even one that's unused
+or in another group. So with a `sign_in` that provides `user`, the path `/profiles/{user:text}`
+can't tell a check who's signed in. Outside `sign_in`'s group, a handler may still take that
+parameter. If you mean a step there to get it too, rename the parameter, and let a step pass it on:
+
+    group /profiles/{name:text} {
+      step named_user  needs name  provides user
+      GET / -> show_profile  needs profile  # from a step that needs user
+    }
+
+This has a limit: **a step may still take a parameter that no step provides,** and that may be a
+slip too. Delete `sign_in`, or misspell what it provides, and a check gets `user` from the URL.
+
 ## The printed code
 
 It needs only Python 3.8 or later. Call `dispatch(app, method, target, request)`, where `target` is
@@ -78,6 +91,7 @@ These hold for any file that's accepted:
   path, which has no route for the method, and the methods that it allows are exactly that path's.
 - **Steps.** No step runs twice, outside its group, or unless a check or the handler depends on it.
   Each need of a step or a handler has exactly one origin: a parameter, or an earlier step.
+  No step is given a parameter under a name that any step in the file provides.
 - **Checks.** A route's own checks are in its sequence, and so is each check that's written in a
   group around it, above or below. They rank from the outermost group inward, with the route's own
   last. Until a check has run, nothing runs but the checks ahead of it, and the steps that it or

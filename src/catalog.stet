@@ -6,6 +6,7 @@ pub type Catalog {
   pub readonly steps: List<Step>,
   by_name: Map<Text, Size>,
   providers: Map<(Size, Text), List<Size>>,  // By the step's group and the value's name.
+  first_providers: Map<Text, Size>,          // By the value's name, whatever the step's group.
 }
   claim every name, id in @by_name { id < @steps.size and @steps[id].name == name }
   claim every key, ids in @providers {
@@ -14,6 +15,9 @@ pub type Catalog {
     }
   }
   claim every id, step in @steps { is_listed(@providers, step, id) }
+  claim every step in @steps {
+    every value in step.provides { @first_providers.has(value) }
+  }
 
 pub type Origin = parameter | step(Size)
 
@@ -49,7 +53,7 @@ pub fn Catalog.new(steps: [Step]) -> Catalog {
   claim if succeeds { result.steps == steps and have_unique_names(steps) }
 
   var by_name = Map<Text, Size>(), problems = List<Problem>()
-  var providers = Map<(Size, Text), List<Size>>()
+  var providers = Map<(Size, Text), List<Size>>(), first_providers = Map<Text, Size>()
   for id, step in steps {
     if by_name.get(step.name) is some(earlier) {
       message = "there's already a step named {step.name} (line {steps[earlier].line})"
@@ -58,11 +62,14 @@ pub fn Catalog.new(steps: [Step]) -> Catalog {
       by_name[step.name] = id
     }
 
-    for value in step.provides { providers.get_or_insert((step.group, value), []).push(id) }
+    for value in step.provides {
+      providers.get_or_insert((step.group, value), []).push(id)
+      if not first_providers.has(value) { first_providers[value] = id }
+    }
   }
 
   if not problems.is_empty() { fail Rejected { problems } }
-  Catalog { steps, by_name, providers }
+  Catalog { steps, by_name, providers, first_providers }
 }
 
 pub fn Catalog.has_step(self, name: Str) -> Bool { @by_name.has(name) }
@@ -110,8 +117,24 @@ pub fn Catalog.origin(self, value: Str, route: Route, needed_by: Str) -> Origin 
     "it's provided by {origins.join(" and by ")}"
   }
 
+  fail unmet_need(value, route, needed_by, trouble)
+}
+
+// A step can't take a parameter whose name any step provides, even one that's out of reach. It may
+// be trusting that step's value, such as who's signed in, and would get a word from the URL.
+pub fn Catalog.origin_for_step(self, value: Str, route: Route, step: Step) -> Origin {
+  origin = @origin(value, route, step.name)
+  if origin is :parameter and @first_providers.get(value) is some(id) {
+    trouble = "it would come from the path, although {@describe(id)} provides it"
+    fail unmet_need(value, route, step.name, "{trouble}. Rename the parameter")
+  }
+
+  origin
+}
+
+fn unmet_need(value: Str, route: Route, needed_by: Str, trouble: Str) -> Problem {
   message = "in {route.title()}, {needed_by} needs {value}, but {trouble}"
-  fail Problem { line: route.line, message }
+  Problem { line: route.line, message }
 }
 
 fn Catalog.visible_providers(self, value: Str, route: Route) -> List<Size> {

@@ -14,13 +14,20 @@ spec fn is_available(value: Str, route: Route, steps: [Step], plan: [Size], coun
       or any at, id in plan { at < count and supplies(steps, id, value, route) })
 }
 
+// A step, unlike a handler, can only take a parameter whose name no step provides.
+spec fn suits_a_step(value: Str, route: Route, steps: [Step]) -> Bool {
+  not route.has_parameter(value) or every step in steps { not step.provides.has(value) }
+}
+
 // No step runs outside its group, or twice, or before all that it needs has been provided.
 spec fn is_in_order(plan: [Size], route: Route, steps: [Step]) -> Bool {
   every at, id in plan {
     id < steps.size
       and route.groups.has(steps[id].group)
       and (every earlier in 0..at { plan[earlier] != id })
-      and every need in steps[id].needs { is_available(need, route, steps, plan, at) }
+      and every need in steps[id].needs {
+        is_available(need, route, steps, plan, at) and suits_a_step(need, route, steps)
+      }
   }
 }
 
@@ -238,11 +245,12 @@ fn first_unmet(step: Step, done: Set<Size>, route: Route, catalog: Catalog) -> S
   claim if succeeds and result is none {
     every need in step.needs {
       is_available(need, route, catalog.steps, done.keys(), done.size)
+        and suits_a_step(need, route, catalog.steps)
     }
   }
 
   for need in step.needs {
-    if catalog.origin(need, route, step.name) is :step(id) and not done.has(id) { return id }
+    if catalog.origin_for_step(need, route, step) is :step(id) and not done.has(id) { return id }
   }
 
   none

@@ -80,6 +80,27 @@ test "a value needs exactly one origin" {
     == `3: in GET /{x:int}, b needs x, but it's provided by the path and by a (line 1)`
 }
 
+test "only a handler can take a parameter whose name a step provides, even an unused one" {
+  steps: List<Str> = ["group [", "step a provides x", "]", "step b needs x", "step c needs y"]
+  expect outcome(steps + ["GET /[x:int] -> h check b"])
+    == `6: in GET /{x:int}, b needs x, but it would come from the path, `
+      + "although a (line 2) provides it. Rename the parameter"
+  expect outcome(steps + ["GET /[x:int]/[y:int] -> h needs x check c"]) == "c"
+}
+
+test "a step can pass on a renamed parameter, as README.md shows" {
+  expect outcome([
+    "step load_profile needs user provides profile",
+    "group /admin [",
+    "step sign_in provides user",
+    "]",
+    "group /profiles/[name:text] [",
+    "step named_user needs name provides user",
+    "GET / -> show_profile needs profile",
+    "]",
+  ]) == "named_user load_profile"
+}
+
 test "a check has to name one step that's in reach" {
   expect outcome(["check admni", "GET / -> h"]) == "1: there's no step named admni"
   expect outcome(["step a", "step a", "GET / -> h"]) == "2: there's already a step named a (line 1)"

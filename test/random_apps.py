@@ -106,10 +106,11 @@ def compare_forged_values(app, routes):
     for name in sorted({name for route in routes for name in parameters(route.parts)}):
         _, errors = errors_in(app.text(routes) + f"group {{\nstep stray provides {name}\n}}")
         takers = [(r, [step for step in app.plan(r) if name in step.needs]) for r in routes]
-        forged = [(r, steps[0]) for r, steps in takers if steps and name in parameters(r.parts)]
+        forged = [(r, steps) for r, steps in takers if steps and name in parameters(r.parts)]
         assert lines_of(errors) == [route.line for route, _ in forged], (name, errors)
-        for error, (_, step) in zip(errors, forged):
-            assert f" {step.name} needs {name}," in error and " stray " in error, error
+        for error, (_, steps) in zip(errors, forged):
+            assert any(f" {step.name} needs {name}," in error for step in steps), error
+            assert " stray " in error, error
             seen["a forged value"] += 1
 
 
