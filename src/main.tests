@@ -67,6 +67,24 @@ test "nor can a group's parameter, for a step that the handler only depends on" 
   })
 }
 
+test "a check with no route in its group is an error" with scenarios {
+  routes = """
+    step require_admin
+    group /admin \{
+      check require_admin
+      group /reports \{
+      }
+    }
+    GET /admin/users -> list_users
+    GET /stats -> stats check require_admin
+    """
+
+  stderr = "app:3: error: this check guards nothing, since there's no route in its group\n"
+  with_routes(routes, () => {
+    expect run_command("list app") == CommandResult { exit_code: 1, stderr }
+  })
+}
+
 test "each problem is reported once, in the file's order" with scenarios {
   with_routes("GET /a -> a\nGET /a -> b\ncheck typo\nstep c\nGET /c -> c", () => {
     stderr = """
