@@ -34,10 +34,22 @@ spec fn skips_no_check(program: Program, statements: [Statement]) -> Bool {
   }
 }
 
+// No `check` line only looks like a guard: some route is written inside its group.
+spec fn has_no_idle_check(routes: [Route], statements: [Statement]) -> Bool {
+  every line in 1..=statements.size {
+    every check: Check {
+      if lists(statements, line, check) {
+        any route in routes { covers(statements, line, route.line) }
+      }
+    }
+  }
+}
+
 // Fails with the first mistake in reading the text, or else as `compile` does.
 pub fn compile_text(text: Str) -> Program {
   spec statements = statement.read_all(text)
   claim if succeeds { skips_no_check(result, statements) }
+  claim if succeeds { has_no_idle_check(result.router.routes, statements) }
   claim if succeeds {
     is_as_written(
       Source { groups: result.groups, steps: result.steps, routes: result.router.routes },

@@ -113,11 +113,18 @@ class App:
 
     def __init__(self, rng):
         self.rng, self.lines, self.steps, self.routes = rng, [], [], []
+        self.check_lines = {}  # The group that holds each one, by its number.
         self.write_group(Group(None, [], []))
 
-    def text(self, routes):
-        """The file with just these routes. The others leave blank lines."""
-        dropped = {route.line for route in self.routes if route not in routes}
+    def idle_checks(self, routes):
+        """The `check` lines that have none of these routes in their group."""
+        around = [group for route in routes for group in route.group.lineage()]
+        return [line for line, group in self.check_lines.items() if group not in around]
+
+    def text(self, routes, keeps_idle_checks=False):
+        """The file with just these routes, and their checks. The others leave blank lines."""
+        dropped = [route.line for route in self.routes if route not in routes]
+        dropped += [] if keeps_idle_checks else self.idle_checks(routes)
         return "".join("\n" if n in dropped else f"{s}\n" for n, s in enumerate(self.lines, 1))
 
     def some(self, likely, unlikely):
@@ -154,6 +161,8 @@ class App:
     def draw_checks(self, group):
         names = self.some_checks(group)
         group.checks += names
+        if names:
+            self.check_lines[len(self.lines) + 1] = group
         return clause("check", names)
 
     def draw_route(self, group):

@@ -114,6 +114,17 @@ def compare_forged_values(app, routes):
             seen["a forged value"] += 1
 
 
+def compare_idle_checks(app):
+    """Each `check` line that guards nothing adds one error, in its place among any others."""
+    routes = app.rng.sample(app.routes, app.rng.randrange(len(app.routes)))
+    idle = app.idle_checks(routes)
+    clashes, others = errors_in(app.text(routes))
+    same_clashes, errors = errors_in(app.text(routes, keeps_idle_checks=True))
+    assert (same_clashes, lines_of(errors)) == (clashes, sorted(lines_of(others) + idle)), errors
+    if idle:
+        seen["an idle check among errors" if clashes or others else "an idle check alone"] += 1
+
+
 def draw_request(rng):
     pools = [ODD_VALUES if rng.random() < 0.15 else VALUES for _ in range(rng.randint(0, 4))]
     return rng.choice(METHODS), "/" + "/".join(rng.choice(pool) for pool in pools)
@@ -198,6 +209,7 @@ def try_app(app):
     for (method, target), trace in zip(requests, traces.stdout.split("\n\n"), strict=True):
         seen[compare(app, routes, module, method, target, trace)] += 1
     compare_forged_values(app, routes)
+    compare_idle_checks(app)
 
 
 for seed in range(600):
@@ -212,4 +224,5 @@ print(dict(seen))
 wanted = ["found", "contested", 400, 404, 405, "a step in a group", "a step that needs a parameter"]
 wanted += [f"a step with {count} values" for count in range(3)]
 wanted += ["no origin", "several origins", "a check out of reach", "a cycle", "a forged value"]
+wanted += ["an idle check alone", "an idle check among errors"]
 assert all(seen[outcome] >= 100 for outcome in wanted), seen
