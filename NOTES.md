@@ -10,9 +10,6 @@
   path", so it doesn't. Given `GET /users/me` and `DELETE /users/{name:text}`, the request
   `DELETE /users/me` gets 405, and doesn't delete a user called "me". For the same reason, two paths
   that tie are rejected even if their methods differ.
-- **Should a check that covers no route be an error?** Given `group /admin {` with only a check in
-  it, and `GET /admin/users` after its `}`, the route is open. There's no warning if another route
-  uses the step. Rejecting that would also reject a group that's still being filled in.
 - **Should a step that provides one value be able to refuse without raising?** None, False and an
   unentered `@contextmanager` are all passed on as its value, and the handler runs. Refusing them
   would rule out an optional user, a flag or a transaction as a value.

@@ -39,6 +39,7 @@ a wrong command line or unreadable input, and 3 if output was lost.
 
 - **Groups** nest, and add their path, if they have one, to the routes inside. A `check` names steps
   that run for every route in its group, above or below it. At the top, it covers the whole file.
+  A `check` line with no route to cover, at any depth, is an error. An empty group is fine.
 - **Parameters** fill a whole segment: `{id:int}` (64 bits, with no `+` or leading zeros),
   `{key:uuid}` (lower-case) or `{name:text}` (anything but empty).
 - **Each need** comes from a parameter of that name, or from one step. A step that's declared in a
@@ -95,7 +96,7 @@ These hold for any file that's accepted:
 - **Checks.** A route's own checks are in its sequence, and so is each check that's written in a
   group around it, above or below. They rank from the outermost group inward, with the route's own
   last. Until a check has run, nothing runs but the checks ahead of it, and the steps that it or
-  they depend on.
+  they depend on. Every `check` line has a route inside its group.
 
 These are only tested:
 - Reading the words of one line. Splitting and decoding a path, and what counts as an int or a uuid.

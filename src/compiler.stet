@@ -73,7 +73,7 @@ pub fn compile_text(text: Str) -> Program {
   program
 }
 
-// Fails with the problems of both the paths and the steps, in the order of their lines.
+// Fails with the problems of the checks, the steps and the paths, in the order of their lines.
 fn compile(file: Source) -> Program {
   claim if succeeds {
     result.router.routes == file.routes
@@ -81,7 +81,9 @@ fn compile(file: Source) -> Program {
       and result.steps == file.steps
   }
 
-  var problems = List<Problem>()
+  claim if succeeds { are_checks_used(file) }
+
+  var problems = idle_checks(file)
   plans: List<Plan>? = plan_all(file) catch e {
     problems.extend(e.problems)
     none
@@ -92,12 +94,45 @@ fn compile(file: Source) -> Program {
     none
   }
 
-  if plans is some(all_plans) and router is some(valid) {
+  if problems.is_empty() and plans is some(all_plans) and router is some(valid) {
     return Program { router: valid, groups: file.groups, steps: file.steps, plans: all_plans }
   }
 
-  // Every route in a group runs into the same bad check, which only has to be reported once.
+  // A problem is reported once, though each route in a group or each check on a line may have it.
   fail Rejected { problems: Set.of(problems).keys().sorted_by(problem => problem.line) }
+}
+
+spec fn are_checks_used(file: Source) -> Bool {
+  every id, group in file.groups {
+    group.checks.is_empty() or any route in file.routes { route.groups.has(id) }
+  }
+}
+
+// A check that covers no route is most likely meant for some, which would be left open.
+fn idle_checks(file: Source) -> List<Problem> {
+  claim if result.is_empty() { are_checks_used(file) }
+
+  var with_routes = Set<Size>(), problems = List<Problem>()
+  for route in file.routes {
+    invariant every id in with_routes {
+      any inside in file.routes { inside.groups.has(id) }
+    }
+
+    with_routes.extend(route.groups)
+  }
+
+  for id, group in file.groups {
+    invariant if problems.is_empty() {
+      every seen in 0..id { file.groups[seen].checks.is_empty() or with_routes.has(seen) }
+    }
+
+    if with_routes.has(id) { continue }
+    place = if id == 0 { "the file" } else { "its group" }
+    message = "this check guards nothing, since there's no route in {place}"
+    for check in group.checks { problems.push(Problem { line: check.line, message }) }
+  }
+
+  problems
 }
 
 fn plan_all(file: Source) -> List<Plan> {

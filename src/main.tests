@@ -1,5 +1,5 @@
 // These tests run the real main on a simulated machine.
-import server/scenarios { CommandResult, run_command, start_command }
+import server/scenarios { CommandResult, run_command, start_command, write_file }
 
 // Runs a test's commands on a machine where the file `app` holds these routes.
 fn with_routes(routes: Str, scene: fn()) {
@@ -82,6 +82,40 @@ test "a check with no route in its group is an error" with scenarios {
   stderr = "app:3: error: this check guards nothing, since there's no route in its group\n"
   with_routes(routes, () => {
     expect run_command("list app") == CommandResult { exit_code: 1, stderr }
+  })
+}
+
+test "a file with no routes can have an empty group, but not a check" with scenarios {
+  with_routes("group /later \{\n}", () => {
+    expect run_command("list app") == CommandResult {}
+
+    write_file("app", "step a\ncheck a")
+    stderr = "app:2: error: this check guards nothing, since there's no route in the file\n"
+    expect run_command("list app") == CommandResult { exit_code: 1, stderr }
+  })
+}
+
+test "idle checks and forged values are reported with the others, in line order" with scenarios {
+  routes = """
+    step admin needs user
+    GET /\{user:text} -> a check admin
+    group \{
+      step sign_in provides user
+      check admin, admni
+    }
+    GET /\{name:text} -> b
+    """
+
+  idle = "app:5: error: this check guards nothing, since there's no route in its group"
+  with_routes(routes, () => {
+    errors = run_command("list app").stderr
+    expect errors.lines().map(line => line.first_bytes(6)) == ["app:2:", "app:5:", "app:7:"]
+    expect errors.lines()[1] == idle
+
+    // A repeated step name only hides what's wrong with a route's checks and needs.
+    write_file("app", "{routes}\nstep admin")
+    others = run_command("list app").stderr
+    expect others.lines().map(line => line.first_bytes(6)) == ["app:5:", "app:7:", "app:8:"]
   })
 }
 

@@ -111,10 +111,30 @@ pub spec fn keeps_all(statements: [Statement], count: Int, routes: [Route], step
   }
 }
 
+// Each check was kept, in a group that only holds routes which its line covers.
+pub spec fn keeps_checks(statements: [Statement], routes: [Route], groups: [Group]) -> Bool {
+  every line in 1..=statements.size {
+    every check: Check {
+      if lists(statements, line, check) {
+        any id, group in groups {
+          group.checks.has(check) and covers_group(statements, line, id, routes)
+        }
+      }
+    }
+  }
+}
+
+pub spec fn covers_group(statements: [Statement], line: Int, id: Int, routes: [Route]) -> Bool {
+  every route in routes {
+    every group in route.groups { group != id or covers(statements, line, route.line) }
+  }
+}
+
 // The file has the statements' routes and steps, and no others, each in the groups around it.
 pub spec fn is_as_written(file: Source, statements: [Statement]) -> Bool {
   is_balanced(statements, statements.size)
     and keeps_all(statements, statements.size, file.routes, file.steps)
+    and keeps_checks(statements, file.routes, file.groups)
     and (every step in file.steps { is_written_step(statements, step) })
     and every route in file.routes {
       is_written_route(statements, route)

@@ -2,8 +2,8 @@
 part proofs/parser
 
 import ./nesting {
-  covers, depth, has_its_checks, is_as_written, is_balanced, is_written_route, is_written_step,
-  keeps_all, lists, lists_parameters, prefix_for, sees_its_steps,
+  covers, covers_group, depth, has_its_checks, is_as_written, is_balanced, is_written_route,
+  is_written_step, keeps_all, keeps_checks, lists, lists_parameters, prefix_for, sees_its_steps,
 }
 import ./source { Check, Group, Parameter, Problem, Route, Source, Step }
 import ./statement { Part, RouteLine, Statement, StepLine }
@@ -69,6 +69,7 @@ fn nest(statements: [Statement]) -> Source {
     checks_are_had(statements, route, groups)
   }
 
+  proof checks_are_kept(statements, routes, groups)
   Source { groups, steps, routes }
 }
 

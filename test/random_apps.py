@@ -209,7 +209,8 @@ def try_app(app):
     for (method, target), trace in zip(requests, traces.stdout.split("\n\n"), strict=True):
         seen[compare(app, routes, module, method, target, trace)] += 1
     compare_forged_values(app, routes)
-    compare_idle_checks(app)
+    for _ in range(3):
+        compare_idle_checks(app)
 
 
 for seed in range(600):

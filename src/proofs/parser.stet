@@ -143,6 +143,22 @@ proof fn checks_are_had(statements: [Statement], route: Route, groups: [Group]) 
   }
 }
 
+proof fn checks_are_kept(statements: [Statement], routes: [Route], groups: [Group]) {
+  require is_balanced(statements, statements.size), are_routes_placed(statements, routes)
+  require are_checks_placed(statements, statements.size, groups)
+  claim keeps_checks(statements, routes, groups)
+
+  prove every line in 1..=statements.size {
+    every route in routes {
+      every level, id in route.groups {
+        id != home(statements, line) or covers(statements, line, route.line)
+      }
+    }
+  } by {
+    covers_its_group(statements, line, level, route.line)
+  }
+}
+
 spec fn joined(open: [OpenGroup]) -> [Part] { open.flat_map(group => group.prefix) }
 
 // Each open group, with those outside it, spells out the prefix of the line that opened it.
