@@ -120,6 +120,11 @@ app = SimpleNamespace(
 )
 assert type(failure_of(dispatch, app, "GET", "/")) is TypeError
 
+# A guest doesn't get the page when the check returns None for them.
+dispatch = compiled("step sign_in provides user\ncheck sign_in\nGET / -> page")
+app = SimpleNamespace(sign_in=lambda _: None, page=lambda _: "secret")
+assert type(failure_of(dispatch, app, "GET", "/")) is TypeError
+
 # Whatever a step returns, the handler gets just the values that README.md says it stands for, or
 # doesn't run: nothing for None, one value as it is, and several from a tuple of that many.
 containers = [
