@@ -34,9 +34,9 @@ class Refused(Exception):
 class Recorder:
     """An app's functions, which record their calls. Each value says which step provided it."""
 
-    def __init__(self, app, refuser=None):
+    def __init__(self, app, refuser=None, answers={}):
         self.provides = {step.name: step.provides for step in app.steps}
-        self.refuser, self.calls = refuser, []
+        self.refuser, self.answers, self.calls = refuser, answers, []
 
     def __getattr__(self, name):
         def function(request, *values):
@@ -44,6 +44,8 @@ class Recorder:
             self.calls.append((name, values))
             if name == self.refuser:
                 raise Refused
+            if name in self.answers:
+                return self.answers[name]
             if name not in self.provides:
                 return name
             results = tuple(f"{value} from {name}" for value in self.provides[name])
@@ -150,6 +152,34 @@ def expected_calls(app, route, segments):
     return [(call.name, tuple(map(value_of, call.needs))) for call in app.plan(route) + [route]]
 
 
+def compare_empty_answers(app, route, module, target):
+    """A check's one value stops the request if it's None or False. No other empty value does."""
+    plan = app.plan(route)
+    names = [call.name for call in plan + [route]]
+    checks = [name for holder in route.group.lineage() + [route] for name in holder.checks]
+    for at, step in enumerate(plan):
+        if not step.provides:
+            continue
+        says_no = app.rng.random() < 0.5
+        value = app.rng.choice([None, False] if says_no else [0, 0.0, "", [], (), (None,), {}])
+        is_single = len(step.provides) == 1
+        answer = value if is_single else (value,) * len(step.provides)
+        functions = Recorder(app, answers={step.name: answer})
+        try:
+            outcome = module["dispatch"](functions, route.method, target, REQUEST)
+        except TypeError:
+            outcome = TypeError
+
+        stops = says_no and is_single and step.name in checks
+        expected = (TypeError, names[: at + 1]) if stops else (route.name, names)
+        assert (outcome, [name for name, _ in functions.calls]) == expected, (step.name, answer)
+        if stops:
+            is_early = not set(checks[: checks.index(step.name)]) <= set(names[:at])
+            seen["no from an early check" if is_early else "no from a check"] += 1
+        elif says_no:
+            seen["no from a need" if is_single else "no in a tuple"] += 1
+
+
 def compare(app, routes, module, method, target, trace):
     headline, *details = trace.strip("\n").split("\n")
     said, rows = headline.split(" -> ")[1], [line.split() for line in details]
@@ -190,6 +220,8 @@ def compare(app, routes, module, method, target, trace):
     else:
         raise AssertionError(trace)
 
+    if app.rng.random() < 0.2:  # Each route gets many requests, and a few will do for this.
+        compare_empty_answers(app, route, module, target)
     for step in app.plan(route):
         seen[f"a step with {min(len(step.provides), 2)} values"] += 1
         seen["a step in a group"] += step.group.outer is not None
@@ -226,4 +258,5 @@ wanted = ["found", "contested", 400, 404, 405, "a step in a group", "a step that
 wanted += [f"a step with {count} values" for count in range(3)]
 wanted += ["no origin", "several origins", "a check out of reach", "a cycle", "a forged value"]
 wanted += ["an idle check alone", "an idle check among errors"]
+wanted += ["no from a check", "no from an early check", "no from a need", "no in a tuple"]
 assert all(seen[outcome] >= 100 for outcome in wanted), seen
