@@ -10,9 +10,6 @@
   path", so it doesn't. Given `GET /users/me` and `DELETE /users/{name:text}`, the request
   `DELETE /users/me` gets 405, and doesn't delete a user called "me". For the same reason, two paths
   that tie are rejected even if their methods differ.
-- **Should a step that provides one value be able to refuse without raising?** None, False and an
-  unentered `@contextmanager` are all passed on as its value, and the handler runs. Refusing them
-  would rule out an optional user, a flag or a transaction as a value.
 - **May a text parameter hold a slash or a control character?** It may. `/files/..%2F..%2Fetc` gives
   its handler `../../etc`, although `/files/..` gets 400. Refusing it would rule out names like a/b.
 - **What language is the dispatch code in?** The spec doesn't say. It's Python 3.
@@ -26,6 +23,7 @@
 5. A group's checks run before the handler of every route inside it, however deeply it's nested.
 6. The printed code does what the trace says it will.
 7. No step is given a parameter under a name that some step in my file provides.
+8. No handler runs after a check on its route has returned None or False as its one value.
 
 ## Other rules
 - Paths and methods are case-sensitive. Any word in capitals is a method. HEAD and OPTIONS are never

@@ -77,6 +77,11 @@ the path as it was sent, still percent-encoded. It returns what the handler does
 values. **To refuse a request, it raises an exception.** A name that's a Python keyword gets a
 trailing underscore, and so does one like `class_`, which would then clash.
 
+If a check on the route, its own or a group's, names a step that provides one value, and the step
+returns None or False, TypeError is raised and nothing more runs. That holds even if it runs early,
+for another step's need. `0`, `""` and `[]` pass. So do None and False on a route that only needs
+the value, so that a user can be optional.
+
 ## What's proved, and what isn't
 
 The proofs start from the statement that's read from each line, and from a request's method and
@@ -115,6 +120,6 @@ These are only tested:
 
 The printed code checks what each step returns, on every call. It has to be None if the step
 provides nothing, a tuple if it provides several values, and never an awaitable or a generator.
-Otherwise TypeError is raised, and the handler doesn't run. **A single value isn't checked any
-further.** So a step that provides one doesn't refuse a request by returning None or False, and
-under `@contextmanager` it counts as having run, although its body hasn't.
+Otherwise TypeError is raised, and the handler doesn't run. That a check's one value isn't None or
+False is also checked on every call. But the members of a tuple aren't judged, and **a step under
+`@contextmanager` that provides one value counts as having run,** although its body hasn't.

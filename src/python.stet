@@ -1,8 +1,9 @@
 // The output of `routec code`: the matching tree and each endpoint's steps, as a Python module.
 import ./compiler { Program }
 import ./pattern { Kind }
+import ./plan { checks_on }
 import ./router { Router }
-import ./source { Route, Step }
+import ./source { Check, Route, Step }
 import ./tree
 
 // The part that's the same for every routes file.
@@ -31,7 +32,8 @@ pub fn module_for(program: Program) -> Text {
   var code = runtime.utf8_lossy()
   write_tree(edit code, program.router)
   for at, route in program.router.routes {
-    write_endpoint(edit code, route, program.plans[at].map(id => program.steps[id]))
+    steps = program.plans[at].map(id => program.steps[id])
+    write_endpoint(edit code, route, steps, checks_on(route, program.groups))
   }
 
   code
@@ -111,7 +113,7 @@ fn write_end(edit code: Text, router: Router, id: Size, indent: Str, is_in_gener
   code.add("{indent}    {verb} \{{entries.join(", ")}}\n")
 }
 
-fn write_endpoint(edit code: Text, route: Route, steps: [Step]) {
+fn write_endpoint(edit code: Text, route: Route, steps: [Step], checks: [Check]) {
   code.add("\n\ndef {endpoint_function(route)}(app, request, segments):\n")
   code.add("    # {route.title()}\n")
   for parameter in route.parameters {
@@ -119,11 +121,13 @@ fn write_endpoint(edit code: Text, route: Route, steps: [Step]) {
     code.add("    {variable(parameter.name)} = {value}\n")
   }
 
+  checked = Set.of(checks.map(check => check.step))
   for step in steps {
     made = call(step.name, step.needs)
     targets = step.provides.map(value => variable(value)).join(", ")
     code.add(match step.provides.size {
       0 => "    _expect_none({made})\n"
+      1 if checked.has(step.name) => "    {targets} = _expect_approval({made})\n"
       1 => "    {targets} = _expect_value({made})\n"
       else => "    {targets} = _expect_tuple({made})\n"
     })

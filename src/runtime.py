@@ -90,6 +90,13 @@ def _expect_value(result):
     return result
 
 
+def _expect_approval(result):
+    # A check that returns None or False as its one value is saying no. 0, "" and [] are values.
+    if result is None or result is False:
+        raise TypeError("a check's value can't be None or False: it has to raise to refuse")
+    return _expect_value(result)
+
+
 def _expect_tuple(result):
     # Otherwise a dict would be unpacked as its keys, a str as its letters, and a set in any order.
     if not isinstance(_expect_value(result), tuple):

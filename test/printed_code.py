@@ -125,8 +125,22 @@ dispatch = compiled("step sign_in provides user\ncheck sign_in\nGET / -> page")
 app = SimpleNamespace(sign_in=lambda _: None, page=lambda _: "secret")
 assert type(failure_of(dispatch, app, "GET", "/")) is TypeError
 
+# A user is optional on a route that only needs one, but the step still has to be a plain function.
+dispatch = compiled("""
+    step sign_in provides user
+    GET / -> page needs user
+    GET /mine -> page needs user check sign_in
+""")
+for guest in (None, False):
+    app = SimpleNamespace(sign_in=lambda _: guest, page=lambda _, user: user)
+    assert dispatch(app, "GET", "/") is guest
+    assert type(failure_of(dispatch, app, "GET", "/mine")) is TypeError
+for step in not_plain:
+    app.sign_in = step
+    assert type(failure_of(dispatch, app, "GET", "/")) is TypeError, step
+
 # Whatever a step returns, the handler gets just the values that README.md says it stands for, or
-# doesn't run: nothing for None, one value as it is, and several from a tuple of that many.
+# doesn't run: nothing for None, one value but None as it is, and several from a tuple of that many.
 containers = [
     tuple, dict.fromkeys, set, frozenset, "".join, list, iter, reversed, collections.deque,
     collections.Counter, lambda items: dict.fromkeys(items).keys(), lambda _: None,
@@ -142,7 +156,7 @@ for count in range(5):
         app = SimpleNamespace(load=lambda _: result, home=lambda _, *values: values)
         if count == 0 and result is None:
             assert dispatch(app, "GET", "/") == ()
-        elif count == 1:
+        elif count == 1 and result is not None:
             assert dispatch(app, "GET", "/") == (result,), result
         elif count > 1 and isinstance(result, tuple) and len(result) == count:
             assert dispatch(app, "GET", "/") == result, result
