@@ -154,6 +154,39 @@ test "trace takes a request from its arguments, or several from its input" with 
   })
 }
 
+test "dots can't hide behind an escaped slash" with scenarios {
+  malformed = "400 malformed path\n  because  a segment can't be . or ..\n"
+  with_routes(`GET /files/{name:text} -> file needs name`, () => {
+    for path in ["/files/..%2F..%2Fetc", "/files/a%2f%2e", "/nowhere/a%2F..%2Fb"] {
+      expect run_command("trace app", input: "GET {path}\n")
+        == CommandResult { stdout: "GET {path} -> {malformed}" }
+    }
+
+    for (path, name) in [
+      ("/files/a..%2F.b%2F...", "a../.b/..."),
+      ("/files/..%252Fetc", "..%2Fetc"),
+      ("/files/a%2Fb?back=..%2Fc", "a/b"),
+    ] {
+      stdout = """
+        GET {path} -> file
+          matches  /files/\{name:text}  line 1
+          param    name  = "{name}"
+          handler  file  gets name
+
+        """
+
+      expect run_command("trace app", input: "GET {path}\n") == CommandResult { stdout }
+    }
+  })
+}
+
+test "nor can they in a literal" with scenarios {
+  with_routes("GET /a%2Fb -> fine\n{each("GET /a%2F.. -> never", "group /.%2Fa \{\n}")}", () => {
+    stderr = "app:2: error: a segment can't be . or ..\n"
+    expect run_command("list app") == CommandResult { exit_code: 1, stderr }
+  })
+}
+
 const sample_routes: [u8] = embed "../examples/projects.routes"
 const sample_requests: [u8] = embed "../examples/projects.requests"
 
