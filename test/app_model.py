@@ -70,7 +70,8 @@ def segments_of(target):
         segments = [] if written == [""] else [decoded(segment) for segment in written]
     except ValueError:
         return None
-    return None if before or not written or {".", ".."} & set(segments) else segments
+    pieces = {piece for segment in segments for piece in segment.split("/")}
+    return None if before or not written or {".", ".."} & pieces else segments
 
 
 def fits(part, segment):

@@ -1,6 +1,7 @@
 #!/usr/bin/env python3
 """Gives $PROGRAM every Unicode character, and checks that what a person sees is what it acts on."""
 import ast
+import itertools
 import os
 import subprocess
 import unicodedata
@@ -88,3 +89,19 @@ for start, before, after in [("/", " = ", ""), ("/n/", ": ", " isn't an int")]:
         [row] = [row for row in trace.split("\n") if row.startswith(("  param ", "  misses "))]
         shown = row.partition(before)[2].removesuffix(after)
         assert value_shown_by(shown) == value, f"{value!a:.40} is shown as {shown!a:.40}"
+
+# However its dots and slashes are spelled, a value with a . or .. piece gets 400, from both the
+# trace and the printed code. Any other reaches the handler.
+MEANINGS = {
+    ".": ".", "%2e": ".", "%2F": "/", "%2f": "/", "a": "a", "%252F": "%2F", "%5C": "\\", "%0A": "\n",
+}
+spellings = [keys for size in range(1, 6) for keys in itertools.product(MEANINGS, repeat=size)]
+targets = ["/" + "".join(keys) for keys in spellings]
+traces = routec("trace", ROUTES, stdin="".join(f"GET {target}\n" for target in targets))
+wrong = []
+for keys, target, trace in zip(spellings, targets, traces.stdout.split("\n\n"), strict=True):
+    enclosed = "/" + "".join(MEANINGS[key] for key in keys) + "/"
+    expected = "400" if "/./" in enclosed or "/../" in enclosed else "show_user"
+    if (trace.split()[3], answer_to("GET", target)) != (expected, expected):
+        wrong.append(target)
+assert not wrong, f"{len(wrong)} of {len(targets)} got the wrong answer: {wrong[:5]}"

@@ -18,7 +18,7 @@ ODD_VALUES = [
     str(2**63 - 1), str(2**63), str(-(2**63)), str(-(2**63) - 1), "9" * 5000, KEY.upper(),
     KEY + "%0A", "a?x=/%", "a#b", "a#b?c", "A", "a;b", "a+b", "a%20", "%2561", "%31", "%00", "%+1",
     "%6", "..", "...", "%C3%A9", "%C0%AF", "%ED%A0%80", "%EF%BB%BFa", "1٣", KEY.replace("-", ""),
-    KEY[:-1], KEY[:-1] + "g", KEY + "0",
+    KEY[:-1], KEY[:-1] + "g", KEY + "0", "..%2Fa", "a%2f.", "a..%2F.b",
 ]
 ODD_METHODS = ["get", "Put", "OPTIONS", "POST", "GETS", "*"]
 ODD_STARTS = ["x", "x/", "//", "?/", "#/", "%2F", "http://host/"]
