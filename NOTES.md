@@ -10,8 +10,6 @@
   path", so it doesn't. Given `GET /users/me` and `DELETE /users/{name:text}`, the request
   `DELETE /users/me` gets 405, and doesn't delete a user called "me". For the same reason, two paths
   that tie are rejected even if their methods differ.
-- **May a text parameter hold a slash or a control character?** It may. `/files/..%2F..%2Fetc` gives
-  its handler `../../etc`, although `/files/..` gets 400. Refusing it would rule out names like a/b.
 - **What language is the dispatch code in?** The spec doesn't say. It's Python 3.
 
 ## Rules that must always hold
@@ -24,6 +22,7 @@
 6. The printed code does what the trace says it will.
 7. No step is given a parameter under a name that some step in my file provides.
 8. No handler runs after a check on its route has returned None or False as its one value.
+9. No parameter's value, cut at its slashes, has a `.` or `..` piece.
 
 ## Other rules
 - Paths and methods are case-sensitive. Any word in capitals is a method. HEAD and OPTIONS are never
@@ -31,9 +30,9 @@
 - A request with a trailing or doubled slash gets 404, and a route can't be written with one. Inside
   a group, `/` is the group's own path.
 - A query or a fragment is ignored. Segments are percent-decoded after the path is split, in routes
-  as well as requests, so a text parameter can hold a slash.
+  as well as requests, and only once. A text parameter can hold a slash or a control character.
 - A request gets 400 if it doesn't start with `/`, has a bad escape, isn't UTF-8 once it's decoded,
-  or has a `.` or `..` segment.
+  or has a `.` or `..` piece in any segment. A route's literal like that is an error.
 - `trace` takes a method and a path in two arguments exactly as they are, spaces and all. A line of
   input, or a single argument, is split at its spaces. A request that isn't UTF-8 exits with 2.
 - A trace quotes a text value as Python would read it, with an escape for each unseen character.

@@ -42,6 +42,9 @@ a wrong command line or unreadable input, and 3 if output was lost.
   A `check` line with no route to cover, at any depth, is an error. An empty group is fine.
 - **Parameters** fill a whole segment: `{id:int}` (64 bits, with no `+` or leading zeros),
   `{key:uuid}` (lower-case) or `{name:text}` (anything but empty).
+  A request gets 400 if a decoded segment, cut at its slashes, has a `.` or `..` piece. But **a text
+  value still isn't a safe file name.** `%2Fetc%2Fpasswd` arrives as `/etc/passwd`, and backslashes
+  and control characters pass too.
 - **Each need** comes from a parameter of that name, or from one step. A step that's declared in a
   group is only available there, so two groups can provide `user` in different ways.
 - **Order.** Checks run from the outermost group inward, then the route's own, and then whatever else

@@ -46,7 +46,8 @@ def _split(target):
         segments = [_unquote(part).decode("utf-8") for part in path[1:].split("/")]
     except UnicodeError:
         raise MalformedPath(target) from None
-    if "." in segments or ".." in segments:
+    pieces = "/".join(segments).split("/")  # An escaped slash can't hide a dot segment.
+    if "." in pieces or ".." in pieces:
         raise MalformedPath(target)
     return segments
 
