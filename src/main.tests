@@ -187,6 +187,20 @@ test "nor can they in a literal" with scenarios {
   })
 }
 
+test "an unseen character can't turn a guarded path into another" with scenarios {
+  routes = """
+    step require_admin
+    GET /ad\u{200b}min -> admin check require_admin
+    GET /\{page:text} -> show_page
+    """
+
+  stderr =
+    "app:2: error: this path has an unseen character, U+200B. Remove it, or percent-encode it\n"
+  with_routes(routes, () => {
+    expect run_command("list app") == CommandResult { exit_code: 1, stderr }
+  })
+}
+
 const sample_routes: [u8] = embed "../examples/projects.routes"
 const sample_requests: [u8] = embed "../examples/projects.requests"
 
