@@ -3,6 +3,7 @@
 import ast
 import itertools
 import os
+import re
 import subprocess
 import unicodedata
 from types import SimpleNamespace
@@ -89,6 +90,27 @@ for start, before, after in [("/", " = ", ""), ("/n/", ": ", " isn't an int")]:
         [row] = [row for row in trace.split("\n") if row.startswith(("  param ", "  misses "))]
         shown = row.partition(before)[2].removesuffix(after)
         assert value_shown_by(shown) == value, f"{value!a:.40} is shown as {shown!a:.40}"
+
+# A literal can hold any character percent-encoded, and as it is if a trace would show it.
+everything = routec("trace", ROUTES, stdin=f"GET /{quote(''.join(CHARACTERS), safe='')}").stdout
+escaped = {int(digits, 16) for digits in re.findall(r"\\U([0-9a-f]{8})", everything)}
+plain = [char for char in CHARACTERS if char not in " #%/{}<>*?"]
+literal = "".join(quote(char) if ord(char) in escaped else char for char in plain)
+listing = routec("list", f"group /{literal} {{\nGET /{literal} -> odd\n}}")
+assert (listing.returncode, listing.stderr) == (0, ""), listing.stderr[:200]
+
+# Any other is an error that gives its code point, but for a tab or an LF, which ends the path. Of
+# the long runs that are private or unassigned, only the ends are tried.
+wrong = []
+for code in sorted(escaped - set(b"\t\n")):
+    if unicodedata.category(chr(code)) in ("Co", "Cn") and {code - 1, code + 1} <= escaped:
+        continue
+    for routes in [f"GET /ad{chr(code)}min -> admin", f"group /a/b{chr(code)} {{\n}}"]:
+        listing = routec("list", routes)
+        is_named = re.match(rf"app.routes:1: error: .*U\+{code:04X}\b", listing.stderr)
+        if listing.returncode != 1 or not is_named:
+            wrong.append(routes)
+assert len(escaped) > 100_000 and not wrong, f"{len(wrong)} weren't reported: {wrong[:5]!a}"
 
 # However its dots and slashes are spelled, a value with a . or .. piece gets 400, from both the
 # trace and the printed code. Any other reaches the handler.
