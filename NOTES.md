@@ -37,6 +37,8 @@
   input, or a single argument, is split at its spaces. A request that isn't UTF-8 exits with 2.
 - A trace quotes a text value as Python would read it, with an escape for each unseen character.
 - A literal can't start with `:` or contain `{ } < > * ?`, unless they're percent-encoded.
+- Nor can it hold, unencoded, a character that a trace escapes as unseen, even a joiner or a
+  variation selector in a word or an emoji. That's a syntax error, which gives the code point.
 - A name is an ASCII letter followed by letters, digits and underscores. Steps' names are unique in
   the file, a handler can't be a step, and a route's whole path can't repeat a parameter's name.
 - A check covers the routes that are written inside its group, and not others with the same prefix.

@@ -201,6 +201,34 @@ test "an unseen character can't turn a guarded path into another" with scenarios
   })
 }
 
+test "what only resembles a way past a check is accepted" with scenarios {
+  routes = """
+    step load_post needs id provides post
+    group /admin \{
+      step sign_in provides user
+      group /users \{
+        GET / -> list_users
+      }
+      check sign_in
+    }
+    group /later \{
+    }
+    GET /p/\{user:text} -> profile needs user
+    GET /posts/\{id:int} -> show_post needs post
+    GET /ad%E2%80%8Bmin -> odd
+    """
+
+  stdout = """
+    GET  /admin/users     sign_in -> list_users
+    GET  /p/\{user:text}   profile
+    GET  /posts/\{id:int}  load_post -> show_post
+    GET  /ad%E2%80%8Bmin  odd
+
+    """
+
+  with_routes(routes, () => { expect run_command("list app") == CommandResult { stdout } })
+}
+
 const sample_routes: [u8] = embed "../examples/projects.routes"
 const sample_requests: [u8] = embed "../examples/projects.requests"
 

@@ -47,7 +47,7 @@ test "a malformed statement is reported with its line" {
   expect problem_in("check a,") == "1: expected a step's name, but found nothing"
   expect problem_in("step 2fa") == "1: expected the step's name, but found `2fa`"
   expect problem_in("step a needs b, b") == "1: b is listed twice"
-  expect problem_in("GET /a\rb -> c") == "1: this line has a control character"
+  expect problem_in("GET /a\rb -> c") == "1: this line has a control character, U+000D"
 }
 
 test "a check can't be lost in a comment that ends with a lone CR" {

@@ -45,8 +45,11 @@ pub fn read_all(text: Str) -> List<Statement> {
 
 fn read_line(written: Str, line: Int) -> Statement {
   (code, _) = written.cut('#')
-  if written.char_list().any(can_hide_a_check)
-      or code.char_list().any(c => c != '\t' and c.is_unsafe_to_print()) {
+  if code.char_list().first_where(c => c != '\t' and c.is_unsafe_to_print()) is some(control) {
+    fail Mistake { message: "this line has a control character, {code_point(control)}" }
+  }
+
+  if written.char_list().any(can_hide_a_check) {
     fail Mistake { message: "this line has a control character" }
   }
 
@@ -73,6 +76,8 @@ fn read_line(written: Str, line: Int) -> Statement {
 fn can_hide_a_check(c: Char) -> Bool {
   c != '\t' and unicode.category(c) is :control | :line_separator | :paragraph_separator
 }
+
+fn code_point(c: Char) -> Text { "U+{Int(c).hex(4).upper_ascii()}" }
 
 fn read_prefix(edit input: Scanner) -> List<Part> {
   prefix: List<Part> = if input.skip_to_token() == '/' { read_path(edit input) } else { [] }
@@ -114,6 +119,12 @@ fn parse_part(written: Str) -> Part {
       and is_name(name) {
     kind = Kind.from_name(kind_name) else fail expected("the type int, uuid or text", kind_name)
     return Part { written, segment: :parameter(kind), name }
+  }
+
+  // The route would look like one that it isn't, and leave that path to some other route.
+  if written.char_list().first_where(target.is_unseen) is some(unseen) {
+    found = "this path has an unseen character, {code_point(unseen)}"
+    fail Mistake { message: "{found}. Remove it, or percent-encode it" }
   }
 
   if written.starts_with(":") or written.find_in(not_in_literal) is not none {

@@ -1,4 +1,5 @@
 // Turns a request's target, such as /users/ann%20lee?page=2, into the segments that routes match.
+import unicode
 
 pub table Malformed | message: Str {
   no_slash          | "a path has to start with /"
@@ -22,6 +23,11 @@ pub fn decode_segment(written: Str) -> Text {
   segment = written.percent_decode() else fail Malformed.bad_escape
   if segment.split('/').any(piece => piece is "." | "..") { fail Malformed.dot_segment }
   segment
+}
+
+// A trace escapes these characters, and a literal can only hold them percent-encoded.
+pub fn is_unseen(c: Char) -> Bool {
+  not unicode.is_printable(c) or unicode.is_default_ignorable(c)
 }
 
 test "a target is split, and then decoded" {

@@ -93,9 +93,7 @@ fn call_rows(program: Program, path: [Text], at: Size) -> List<Row> {
 }
 
 // A character that can't be seen is escaped, since it may be why a request went where it did.
-fn quoted(value: Str) -> Text {
-  python.string_literal(value, c => unicode.is_printable(c) and not unicode.is_default_ignorable(c))
-}
+fn quoted(value: Str) -> Text { python.string_literal(value, c => not target.is_unseen(c)) }
 
 // The paths that the winner beat, and those that only missed by a parameter's type.
 fn rival_rows(program: Program, path: [Text], winner: Route?) -> List<Row> {
