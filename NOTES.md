@@ -1,16 +1,7 @@
 # Notes
 
 ## Open questions about the spec
-- **Is `/users/{id:text}` against `/{team:text}/settings` a tie?** Both match /users/settings, and
-  each has a literal where the other has a parameter. Many routers let the leftmost literal win, but
-  the spec doesn't rank positions. So it's rejected, unless a third route covers what they share.
-- **Does `{id:int}` beat `{name:text}`?** The spec only ranks literals above parameters, so two
-  routes that differ in no other way are a tie.
-- **Does the method help to choose between two paths?** The spec ranks routes that "match the whole
-  path", so it doesn't. Given `GET /users/me` and `DELETE /users/{name:text}`, the request
-  `DELETE /users/me` gets 405, and doesn't delete a user called "me". For the same reason, two paths
-  that tie are rejected even if their methods differ.
-- **What language is the dispatch code in?** The spec doesn't say. It's Python 3.
+None.
 
 ## Rules that must always hold
 1. A request only reaches a route that matches its whole path, with the right types, and its method.
@@ -25,6 +16,12 @@
 9. No parameter's value, cut at its slashes, has a `.` or `..` piece.
 
 ## Other rules
+- Crossed routes tie, such as `/users/{id:text}` and `/{team:text}/settings`, unless a third route
+  covers all that they share. The leftmost literal doesn't win.
+- No type beats another, so routes that differ only as `{id:int}` and `{name:text}` do are a tie.
+- The path is chosen before the method. Given `GET /users/me` and `DELETE /users/{name:text}`,
+  `DELETE /users/me` gets 405. Two paths that tie are rejected even if their methods differ.
+- The dispatch code is Python 3.
 - Paths and methods are case-sensitive. Any word in capitals is a method. HEAD and OPTIONS are never
   implied.
 - A request with a trailing or doubled slash gets 404, and a route can't be written with one. Inside
@@ -49,3 +46,5 @@
 - Reading stops at the first syntax error. After that stage, errors are reported together, in the
   order of their lines, with at most one about each route's checks and needs. While two steps share
   a name, no route's checks, needs or handler are looked at.
+- A `check` line that covers no route gets that one error, whatever it names, and even while two
+  steps share a name.

@@ -107,7 +107,8 @@ These hold for any file that's accepted:
   they depend on. Every `check` line has a route inside its group.
 
 These are only tested:
-- Reading the words of one line. Splitting and decoding a path, and what counts as an int or a uuid.
+- Reading the words of one line, and rejecting unseen characters. Splitting and decoding a path,
+  refusing its `.` and `..` pieces, and what counts as an int or a uuid.
 - Three short definitions that the claims share with the code: `matches`, `beats` and
   `has_parameter`. Other claims about matching and ranking don't rely on them, but say less.
 - That a file is only rejected for good reason, against simple models. A compiler that rejected
