@@ -122,10 +122,6 @@ fn idle_checks(file: Source) -> List<Problem> {
   }
 
   for id, group in file.groups {
-    invariant if problems.is_empty() {
-      every seen in 0..id { file.groups[seen].checks.is_empty() or with_routes.has(seen) }
-    }
-
     if with_routes.has(id) { continue }
     place = if id == 0 { "the file" } else { "its group" }
     message = "this check guards nothing, since there's no route in {place}"

@@ -124,7 +124,7 @@ pub spec fn keeps_checks(statements: [Statement], routes: [Route], groups: [Grou
   }
 }
 
-pub spec fn covers_group(statements: [Statement], line: Int, id: Int, routes: [Route]) -> Bool {
+spec fn covers_group(statements: [Statement], line: Int, id: Int, routes: [Route]) -> Bool {
   every route in routes {
     every group in route.groups { group != id or covers(statements, line, route.line) }
   }

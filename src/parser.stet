@@ -2,8 +2,8 @@
 part proofs/parser
 
 import ./nesting {
-  covers, covers_group, depth, has_its_checks, is_as_written, is_balanced, is_written_route,
-  is_written_step, keeps_all, keeps_checks, lists, lists_parameters, prefix_for, sees_its_steps,
+  covers, depth, has_its_checks, is_as_written, is_balanced, is_written_route, is_written_step,
+  keeps_all, keeps_checks, lists, lists_parameters, prefix_for, sees_its_steps,
 }
 import ./source { Check, Group, Parameter, Problem, Route, Source, Step }
 import ./statement { Part, RouteLine, Statement, StepLine }
@@ -25,8 +25,10 @@ fn nest(statements: [Statement]) -> Source {
   for index, written in statements {
     // The stack holds the groups around this line, and spells out their paths.
     invariant are_prefixes_kept(statements, index, open)
-    invariant is_balanced(statements, index) and open.size == depth(statements, index) + 1
     invariant every level, group in open { group.id == group_at(statements, level, index) }
+
+    // It has one for each brace that's still open, and one for the file.
+    invariant is_balanced(statements, index) and open.size == depth(statements, index) + 1
 
     // All that's on the lines above was kept, and put in its own group.
     invariant keeps_all(statements, index, routes, steps)

@@ -187,8 +187,6 @@ fn schedule_needs(edit done: Set<Size>, route: Route, catalog: Catalog) {
   claim every id in done { (old done).has(id) or is_for_handler(id, route, steps) }
 
   for need in route.needs {
-    invariant (old done).keys().is_prefix_of(done.keys())
-
     if catalog.origin(need, route, route.handler) is :step(id) {
       schedule(id, edit done, route, catalog)
     }

@@ -115,7 +115,8 @@ assert len(escaped) > 100_000 and not wrong, f"{len(wrong)} weren't reported: {w
 # However its dots and slashes are spelled, a value with a . or .. piece gets 400, from both the
 # trace and the printed code. Any other reaches the handler.
 MEANINGS = {
-    ".": ".", "%2e": ".", "%2F": "/", "%2f": "/", "a": "a", "%252F": "%2F", "%5C": "\\", "%0A": "\n",
+    ".": ".", "%2e": ".", "%2F": "/", "%2f": "/", "a": "a",
+    "%252F": "%2F", "%5C": "\\", "%0A": "\n",
 }
 spellings = [keys for size in range(1, 6) for keys in itertools.product(MEANINGS, repeat=size)]
 targets = ["/" + "".join(keys) for keys in spellings]
