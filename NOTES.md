@@ -5,20 +5,29 @@ None.
 
 ## Rules that must always hold
 1. A request only reaches a route that matches its whole path, with the right types, and its method.
-2. If several routes match the path, a literal beats a parameter, whatever order I wrote them in. If
-   that leaves any request without one winner, my file is rejected.
-3. I get 404 only if no route matches the path, and 405 only if the winning path lacks the method.
+2. If several routes match the path, a literal beats a parameter, whatever order I wrote them in.
+   With literals in the same places, a route with no path parameter wins, or else the one whose path
+   parameter starts later. If that leaves any request without one winner, my file is rejected.
+3. I get 404 only if no route matches the path or a group keeps it, and 405 only if the winning path
+   lacks the method.
 4. Every step that an endpoint requires runs once, after the steps it depends on. No other step runs.
 5. A group's checks run before the handler of every route inside it, however deeply it's nested.
 6. The printed code does what the trace says it will.
 7. No step is given a parameter under a name that some step in my file provides.
 8. No handler runs after a check on its route has returned None or False as its one value.
 9. No parameter's value, cut at its slashes, has a `.` or `..` piece.
+10. A path value, cut at its slashes, is exactly the request's remaining segments. So it never
+    starts with a slash, and has no empty piece.
+11. At or under a group's path, no path parameter takes one of that path's literal segments.
 
 ## Other rules
 - Crossed routes tie, such as `/users/{id:text}` and `/{team:text}/settings`, unless a third route
-  covers all that they share. The leftmost literal doesn't win.
-- No type beats another, so routes that differ only as `{id:int}` and `{name:text}` do are a tie.
+  covers all that they share, and beats both. The leftmost literal doesn't win. Several routes that
+  only cover it between them won't do, and a path parameter doesn't cover text, which can hold
+  a slash.
+- Ties are judged as if no group kept a path. A request that a group keeps tries no other route.
+- Of int, uuid and text, no type beats another, so routes that differ only as `{id:int}` and
+  `{name:text}` do are a tie.
 - The path is chosen before the method. Given `GET /users/me` and `DELETE /users/{name:text}`,
   `DELETE /users/me` gets 405. Two paths that tie are rejected even if their methods differ.
 - The dispatch code is Python 3.
@@ -32,7 +41,12 @@ None.
   or has a `.` or `..` piece in any segment. A route's literal like that is an error.
 - `trace` takes a method and a path in two arguments exactly as they are, spaces and all. A line of
   input, or a single argument, is split at its spaces. A request that isn't UTF-8 exits with 2.
-- A trace quotes a text value as Python would read it, with an escape for each unseen character.
+- A trace quotes a text or path value as Python would read it, escaping each unseen character.
+- A trace's `stops` row names the route that its `matches` row would have: the one with the
+  request's method, or else the first with that path.
+- `beats` and `misses` rows go from the left of the path: a literal, then a parameter, then a path
+  parameter. A `misses` row is about the first segment that its route refuses.
+- A segment after a path parameter is a syntax error, even in a group with no routes.
 - A literal can't start with `:` or contain `{ } < > * ?`, unless they're percent-encoded.
 - Nor can it hold, unencoded, a character that a trace escapes as unseen, even a joiner or a
   variation selector in a word or an emoji. That's a syntax error, which gives the code point.
