@@ -229,6 +229,44 @@ test "what only resembles a way past a check is accepted" with scenarios {
   with_routes(routes, () => { expect run_command("list app") == CommandResult { stdout } })
 }
 
+const drives = """
+  step sign_in provides user
+  step load_doc needs name provides doc
+  step can_read needs user, doc
+  step can_write needs user, doc
+  group /drives/\{id:int}/\{name:path} \{
+    check can_read
+    GET / -> download needs doc
+    PUT / -> upload needs id, name check can_write
+  }
+  GET /static/\{file:path} -> asset needs file
+  """
+
+test "list shows a path parameter as it's written" with scenarios {
+  stdout = """
+    GET  /drives/\{id:int}/\{name:path}  sign_in -> load_doc -> can_read -> download
+    PUT  /drives/\{id:int}/\{name:path}  sign_in -> load_doc -> can_read -> can_write -> upload
+    GET  /static/\{file:path}           asset
+
+    """
+
+  with_routes(drives, () => { expect run_command("list app") == CommandResult { stdout } })
+}
+
+test "a route can't add to a group's path parameter" with scenarios {
+  routes = """
+    group /docs/\{name:path} \{
+      GET / -> show needs name
+      GET /history -> history needs name
+    }
+    """
+
+  stderr = "app:3: error: history can't follow a path parameter, which takes the rest of the path\n"
+  with_routes(routes, () => {
+    expect run_command("list app") == CommandResult { exit_code: 1, stderr }
+  })
+}
+
 const sample_routes: [u8] = embed "../examples/projects.routes"
 const sample_requests: [u8] = embed "../examples/projects.requests"
 

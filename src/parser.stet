@@ -8,7 +8,8 @@ import ./nesting {
 import ./source { Check, Group, Parameter, Problem, Route, Source, Step }
 import ./statement { Part, RouteLine, Statement, StepLine }
 
-type OpenGroup { id: Size, prefix: List<Part>, line: Int }
+// A group is complete if its whole path ends in a path parameter, so that nothing can be added.
+type OpenGroup { id: Size, prefix: List<Part>, line: Int, is_complete: Bool = false }
 
 // Fails with the first Problem that it meets.
 pub fn parse(text: Str) -> Source {
@@ -42,7 +43,8 @@ fn nest(statements: [Statement]) -> Source {
       :blank => {}
       :malformed(message) => fail Problem { line, message }
       :open_group(prefix) => {
-        open.push(OpenGroup { id: groups.size, prefix, line })
+        is_complete = completes_path(open[open.size - 1], prefix, line)
+        open.push(OpenGroup { id: groups.size, prefix, line, is_complete })
         groups.push(Group {})
       }
       :close_group => {
@@ -75,7 +77,24 @@ fn nest(statements: [Statement]) -> Source {
   Source { groups, steps, routes }
 }
 
+// Whether the whole path ends in a path parameter, once these parts are added to the group's. Fails
+// if a part follows one.
+fn completes_path(group: OpenGroup, parts: [Part], line: Int) -> Bool {
+  var is_complete = group.is_complete
+  for part in parts {
+    if is_complete {
+      message = "{part.written} can't follow a path parameter, which takes the rest of the path"
+      fail Problem { line, message }
+    }
+
+    is_complete = part.segment is :parameter(:path)
+  }
+
+  is_complete
+}
+
 fn place_route(written: RouteLine, open: [OpenGroup], line: Int) -> Route {
+  _ = completes_path(open[open.size - 1], written.parts, line)
   parts = open.flat_map(group => group.prefix) + written.parts
   Route {
     method: written.method,

@@ -70,9 +70,25 @@ test "a malformed path is reported" {
   expect problem_in("GET {each("/a/", "//a")} -> b") == "1: a path can't have // or end with /"
   expect problem_in("GET /a/.. -> b") == "1: a segment can't be . or .."
   expect problem_in(`GET /{a:float} -> b`)
-    == "1: expected the type int, uuid or text, but found `float`"
+    == "1: expected the type int, uuid, text or path, but found `float`"
   expect problem_in("group /\{a:int} \{\nGET /\{a:text} -> b\n}")
     == "2: this route's whole path has two parameters named a"
+}
+
+test "nothing follows a path parameter, and the line that adds to one is at fault" {
+  added = each("b", `{b:int}`, `{b:path}`)
+  error = "{added} can't follow a path parameter, which takes the rest of the path"
+  expect problem_in("GET /\{a:path}/{added} -> h") == "1: {error}"
+  expect problem_in("group /\{a:path}/{added} \{\n}") == "1: {error}"
+
+  around = "group /\{a:path} \{\n{each("", "group \{", "group / \{")}\nGET / -> h\n"
+  expect problem_in("{around}GET /{added} -> h") == "4: {error}"
+  expect problem_in("{around}group /{added} \{\n}") == "4: {error}"
+}
+
+test "a group's path parameter only ends the paths inside it" {
+  file = parse("group /a \{\ngroup /\{b:path} \{\nGET / -> h\n}\nGET /c -> h\n}")
+  expect file.routes.map(route => route.path) == [`/a/{b:path}`, "/a/c"]
 }
 
 test "another router's parameter isn't taken for a literal" {

@@ -5,6 +5,7 @@ pub table Kind | description: Str {
   int          | "an int"
   uuid         | "a lower-case uuid"
   text         | "non-empty text"
+  path         | "a path segment"
 }
 
 // A parameter's name makes no difference to what it matches, so it isn't part of a pattern.
@@ -21,6 +22,7 @@ pub fn Kind.accepts(self, value: Str) -> Bool {
     :int => 0 < value.size <= longest_int and is_canonical_int(value)
     :uuid => value.size == uuid_size and has_uuid_digits(value)
     :text => value.size > 0
+    :path => value.size > 0 and not value.has('/')
   }
 }
 

@@ -140,7 +140,7 @@ fn converted(kind: Kind, segment: Str) -> Text {
   match kind {
     :int => "int({segment})"
     :uuid => "_UUID({segment})"
-    :text => segment
+    :text | :path => segment
   }
 }
 

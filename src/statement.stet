@@ -117,7 +117,8 @@ fn parse_part(written: Str) -> Part {
   if written.strip_prefix("\{")?.strip_suffix("}") is some(inside)
       and inside.cut(':') is (name, some(kind_name))
       and is_name(name) {
-    kind = Kind.from_name(kind_name) else fail expected("the type int, uuid or text", kind_name)
+    kind =
+      Kind.from_name(kind_name) else fail expected("the type int, uuid, text or path", kind_name)
     return Part { written, segment: :parameter(kind), name }
   }
 
