@@ -48,3 +48,37 @@ test "crossed literals tie, until a third route covers all that they share" {
   expect matcher_of(crossed + [each("/a/b/c", `/a/b/{z:int}`)]) fails Ties { .. }
   expect winning_path(crossed + [`/a/b/{z:text}`], "/a/b/c") == `/a/b/{z:text}`
 }
+
+test "a path parameter takes one segment or more, if none is empty or has a slash" {
+  paths: List<Str> = [`/static/{file:path}`]
+  expect winning_path(paths, each("/static/7", "/static/js/vendor/app.js")) is not none
+  expect winning_path(paths, each("/static", "/static/js/", "/static//a", "/static/a%2Fb")) is none
+}
+
+test "literals decide first, and then the path parameter that takes least" {
+  var paths: List<Str> = [
+    `/{all:path}`,
+    `/{a:text}/{b:text}`,
+    `/{a:int}/{rest:path}`,
+    `/static/{file:path}`,
+  ]
+
+  if each(false, true) { paths.reverse() }
+  expect winning_path(paths, "/static/a") == `/static/{file:path}`
+  expect winning_path(paths, "/1/a") == `/{a:text}/{b:text}`
+  expect winning_path(paths, "/1/a/b") == `/{a:int}/{rest:path}`
+  expect winning_path(paths, "/a/a/b") == `/{all:path}`
+}
+
+test "a tie with a path parameter needs a single route that covers it all" {
+  crossed: List<Str> = [`/a/{p:path}`, `/{x:text}/b/{p:path}`]
+  expect matcher_of(crossed + [`/a/b/{y:text}`, `/a/b/{y:text}/{p:path}`]) fails Ties { .. }
+  expect winning_path(crossed + [`/a/b/{p:path}`], "/a/b/c/d") == `/a/b/{p:path}`
+
+  // Both of these take /a/b/c%2Fd, and a path parameter doesn't.
+  expect matcher_of([`/a/{x:text}/{y:text}`, `/{x:text}/b/{y:text}`, `/a/b/{p:path}`]) fails Ties {
+    all: [Tie { earlier: 0, later: 1 }],
+  }
+
+  expect winning_path([`/a/{p:path}`, `/{x:text}/b%2Fc`], "/a/b%2Fc") == `/{x:text}/b%2Fc`
+}

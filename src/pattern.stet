@@ -1,6 +1,6 @@
 // Path patterns: which paths one matches, and which of two wins.
 
-// The type of a path parameter.
+// The type of a parameter. A path parameter comes last, and takes one segment or more.
 pub table Kind | description: Str {
   int          | "an int"
   uuid         | "a lower-case uuid"
@@ -44,16 +44,41 @@ pub fn Segment.accepts(self, value: Str) -> Bool {
   }
 }
 
-// Whether the pattern matches the whole of a path, which is given as its decoded segments.
-pub fn matches(pattern: [Segment], path: [Text]) -> Bool {
-  pattern.size == path.size and every at in 0..path.size { pattern[at].accepts(path[at]) }
+// Whether the pattern ends in a path parameter.
+pub fn is_open(pattern: [Segment]) -> Bool {
+  pattern.size > 0 and pattern[pattern.size - 1] is :parameter(:path)
 }
 
-// Whether `winner` has a literal wherever `loser` has one, and somewhere else too.
+// Whether a path with this many segments is the right length for the pattern.
+pub fn spans(pattern: [Segment], count: Int) -> Bool {
+  pattern.size == count or (pattern.size < count and is_open(pattern))
+}
+
+// What a path's segment at this position has to suit, if the pattern spans the path.
+pub fn segment_at(pattern: [Segment], at: Size) -> read Segment {
+  require pattern.size > 0
+
+  pattern[min(at, pattern.size - 1)]
+}
+
+// Whether the pattern matches the whole of a path, which is given as its decoded segments.
+pub fn matches(pattern: [Segment], path: [Text]) -> Bool {
+  spans(pattern, path.size)
+    and every at in 0..path.size { segment_at(pattern, at).accepts(path[at]) }
+}
+
+// Whether `a` has a literal wherever `b` has one.
+pub fn has_literals_of(a: [Segment], b: [Segment]) -> Bool {
+  every at in 0..b.size {
+    b[at] is :parameter(_) or (at < a.size and a[at] is :literal(_))
+  }
+}
+
+// Whether `winner` has a literal wherever `loser` has one, and either has one somewhere else too,
+// or leaves less to a path parameter.
 pub fn beats(winner: [Segment], loser: [Segment]) -> Bool {
-  winner.size == loser.size
-    and (every at in 0..winner.size { winner[at] is :literal(_) or loser[at] is :parameter(_) })
-    and any at in 0..winner.size { winner[at] is :literal(_) and loser[at] is :parameter(_) }
+  takes_less = is_open(loser) and (not is_open(winner) or winner.size > loser.size)
+  has_literals_of(winner, loser) and (takes_less or not has_literals_of(loser, winner))
 }
 
 // Writes a pattern as in /users/{int}.
@@ -68,7 +93,7 @@ pub fn show(pattern: [Segment]) -> Text {
 
 // Whether two patterns line up, if their parameters' types are ignored.
 pub spec fn aligned(a: [Segment], b: [Segment]) -> Bool {
-  a.size == b.size and every at in 0..a.size {
+  (spans(a, b.size) or spans(b, a.size)) and every at in 0..min(a.size, b.size) {
     a[at] is :parameter(_) or b[at] is :parameter(_) or a[at] == b[at]
   }
 }
@@ -78,27 +103,47 @@ pub spec fn aligned(a: [Segment], b: [Segment]) -> Bool {
 pub fn Segment.includes(self, other: Segment) -> Bool {
   match other {
     :literal(word) => @accepts(word)
-    :parameter(kind) => self is :parameter(own) and (own == kind or own is :text)
+    :parameter(kind) => self is :parameter(own)
+      and (own == kind or own is :text or (own is :path and kind is not :text))
   }
 }
 
 // Whether some path matches both patterns.
 pub fn overlaps(a: [Segment], b: [Segment]) -> Bool {
-  a.size == b.size and every at in 0..a.size { a[at].includes(b[at]) or b[at].includes(a[at]) }
+  (spans(a, b.size) or spans(b, a.size)) and every at in 0..max(a.size, b.size) {
+    segment_at(a, at).includes(segment_at(b, at)) or segment_at(b, at).includes(segment_at(a, at))
+  }
 }
 
-// The pattern for just the paths that match both.
+// The narrowest pattern that matches all the paths that match both.
 pub fn intersection(a: [Segment], b: [Segment]) -> Pattern {
   require overlaps(a, b)
 
-  List.filled_by(a.size, at => if a[at].includes(b[at]) { b[at] } else { a[at] })
+  size = max(a.size, b.size)
+  List.filled_by(size, at => {
+    left = segment_at(a, at)
+    right = segment_at(b, at)
+    narrower = if left.includes(right) { right } else { left }
+
+    // No type takes just one segment without a slash, so text stands in for that.
+    goes_on = at == size - 1 and is_open(a) and is_open(b)
+    if narrower is :parameter(:path) and not goes_on { :parameter(:text) } else { narrower }
+  })
 }
 
 // Whether `third` matches every path that matches both `a` and `b`, and beats them both.
 pub fn settles(third: [Segment], a: [Segment], b: [Segment]) -> Bool {
+  require overlaps(a, b)
+
+  size = max(a.size, b.size)
   beats(third, a)
     and beats(third, b)
-    and every at in 0..third.size { third[at].includes(a[at]) or third[at].includes(b[at]) }
+    and spans(third, size)
+    and (is_open(third) or not is_open(a) or not is_open(b))
+    and every at in 0..size {
+      segment_at(third, at).includes(segment_at(a, at))
+        or segment_at(third, at).includes(segment_at(b, at))
+    }
 }
 
 // The pattern that only this path matches.

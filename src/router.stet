@@ -112,24 +112,37 @@ pub fn Router.dispatch(self, method: Str, path: [Text]) -> Outcome {
       and not has_route(@routes, method, @pattern(id))
   }
 
-  // These three state the harm without `matches` or `beats`, in case either has a slip. No other
+  // These four state the harm without `matches` or `beats`, in case either has a slip. No other
   // route can take a request that a route spells out in full.
   claim every at, route in @routes {
     if route.method == method and is_spelled_out(path, route.pattern) { result == :found(at) }
   }
 
-  // A handler is never reached by a longer or shorter path, another word, or an empty parameter.
+  // A handler is never reached by a shorter path, another word, or an empty parameter.
   claim if result is :found(at) {
-    @routes[at].pattern.size == path.size and every i, segment in @routes[at].pattern {
+    @routes[at].pattern.size <= path.size and every i, segment in @routes[at].pattern {
       if segment is :literal(word) { path[i] == word } else { path[i].size > 0 }
     }
   }
 
-  // A parameter never takes a segment from a literal, in a route that's otherwise the same.
+  // Only a path parameter takes a longer path, and no segment that it takes is empty or has a
+  // slash.
+  claim if result is :found(at) {
+    if @routes[at].pattern.last() is some(:parameter(:path)) {
+      every i in @routes[at].pattern.size - 1..path.size {
+        path[i].size > 0 and not path[i].has('/')
+      }
+    } else {
+      @routes[at].pattern.size == path.size
+    }
+  }
+
+  // A parameter never takes a segment from a literal, in a route that's otherwise the same, unless
+  // that route stops short of the segments that a path parameter goes on to take.
   claim if result is :found(at) {
     every other in @routes {
       every i, segment in @routes[at].pattern {
-        if segment is :parameter(_) {
+        if segment is :parameter(_) and (i + 1 < @routes[at].pattern.size or i + 1 == path.size) {
           other.pattern != @routes[at].pattern.with_item_at(i, :literal(path[i]))
         }
       }

@@ -46,6 +46,19 @@ test "a tie names both routes, and the paths that they share" {
   ]
 }
 
+test "a tie with a path parameter shows a path that a route can be written for" {
+  advice =
+    "Each has a literal where the other has a parameter. Change one, or add a route for that path"
+  for (path, shared) in [
+    (`/{x:text}/b`, "/a/b"),
+    (`/{x:text}/{y:text}/b/{z:text}`, `/a/{text}/b/{text}`),
+    (`/{x:text}/{y:int}/b/{z:path}`, `/a/{int}/b/{path}`),
+  ] {
+    expect problems_in([`GET /a/{p:path} -> one`, "GET {path} -> two"])
+      == ["2: {path} ties with /a/\{p:path} (line 1) on {shared}. {advice}"]
+  }
+}
+
 // The model below is written from the spec's words. It uses nothing of the router's, and finds ties
 // by trying every request in a small world.
 const an_id = "123e4567-e89b-12d3-a456-426614174000"
@@ -56,6 +69,7 @@ table Piece | written: Str | is_literal: Bool {
   int       | `{@:int}`    | false
   uuid      | `{@:uuid}`   | false
   text      | `{@:text}`   | false
+  path      | `{@:path}`   | false
 }
 
 table Value | text: Str {
@@ -64,6 +78,7 @@ table Value | text: Str {
   two       | "2"
   id        | an_id
   other     | "other"
+  slash     | "x/y"
 }
 
 table fits(piece: Piece, value: Value) -> Bool {
@@ -72,6 +87,8 @@ table fits(piece: Piece, value: Value) -> Bool {
   :int  | :one or :two => true
   :uuid | :id          => true
   :text | _            => true
+  :path | :slash       => false
+  :path | _            => true
   _     | _            => false
 }
 
@@ -84,24 +101,67 @@ fn sequences<T: Copy + Owned>(items: [T], size: Int) -> List<List<T>> {
   all
 }
 
+fn sequences_up_to<T: Copy + Owned>(items: [T], size: Int) -> List<List<T>> {
+  var all = List<List<T>>()
+  for each_size in 0..=size { all.extend(sequences(items, each_size)) }
+  all
+}
+
+// Every route of up to this size that's made of these pieces, and perhaps a path parameter.
+fn routes_up_to(pieces: [Piece], size: Int) -> List<List<Piece>> {
+  sequences_up_to(pieces, size) + sequences_up_to(pieces, size - 1).map(start => start + [:path])
+}
+
+fn takes(route: [Piece], request: [Value]) -> Bool {
+  if route.size > request.size { return false }
+  (every i in 0..route.size { fits(route[i], request[i]) })
+    and request[route.size..].all(value => route.last() == :path and fits(:path, value))
+}
+
+// For two routes that both take the request.
+fn outranks(a: [Piece], b: [Piece], request: [Value]) -> Bool {
+  var has_more = false
+  for i in 0..request.size {
+    in_a = i < a.size and a[i].is_literal
+    in_b = i < b.size and b[i].is_literal
+    if in_b and not in_a { return false }
+    if in_a and not in_b { has_more = true }
+  }
+
+  has_more or (a.find(:path) else request.size) > (b.find(:path) else request.size)
+}
+
 type Expected = reaches(Int) | nothing | tie
 
 fn model(routes: [List<Piece>], request: [Value]) -> Expected {
   var matching = List<Int>()
   for at, route in routes {
-    if route.size == request.size and every i in 0..route.size { fits(route[i], request[i]) } {
-      matching.push(at)
-    }
+    if takes(route, request) { matching.push(at) }
   }
 
   if matching.is_empty() { return :nothing }
-
-  // The winner never offers a parameter where another match offers a literal.
-  unbeaten = matching.filter(at => matching.all(other => every i in 0..request.size {
-    routes[at][i].is_literal or not routes[other][i].is_literal
-  }))
+  unbeaten = matching.filter(at => {
+    matching.all(other => other == at or outranks(routes[at], routes[other], request))
+  })
 
   if unbeaten is [winner] { :reaches(winner) } else { :tie }
+}
+
+// Whether two routes tie, and no single route takes all that they share from them both.
+fn has_unsettled_tie(routes: [List<Piece>], requests: [List<Value>]) -> Bool {
+  for at, a in routes {
+    for b in routes[..at] {
+      shared = requests.filter(request => takes(a, request) and takes(b, request))
+      if shared.all(request => outranks(a, b, request) or outranks(b, a, request)) { continue }
+      is_settled = routes.any(third => shared.all(request => {
+        takes(third, request) and outranks(third, a, request) and outranks(third, b, request)
+      }))
+
+      if not is_settled { return true }
+    }
+  }
+
+  false
 }
 
 // Returns whether the routes were accepted.
@@ -112,10 +172,14 @@ fn compare_with_model(routes: [List<Piece>], requests: [List<Value>]) -> Bool {
     text.add("GET /{parts.join("/")} -> handler\n")
   }
 
-  has_tie = requests.any(request => model(routes, request) is :tie)
+  has_tie = has_unsettled_tie(routes, requests)
   parsed = parser.parse(text)
   router = Router.new(parsed.routes) catch _ {
     expect has_tie
+
+    // Only with a path parameter can a file be rejected though every request has a winner.
+    expect routes.any(route => route.has(:path))
+      or requests.any(request => model(routes, request) is :tie)
     return false
   }
 
@@ -123,6 +187,7 @@ fn compare_with_model(routes: [List<Piece>], requests: [List<Value>]) -> Bool {
   for request in requests {
     outcome = router.dispatch("GET", request.map(value => "{value.text}"))
     expected = model(routes, request)
+    expect expected is not :tie
     expect outcome == if expected is :reaches(at) { Outcome.found(at) } else { Outcome.not_found }
   }
 
@@ -130,8 +195,31 @@ fn compare_with_model(routes: [List<Piece>], requests: [List<Value>]) -> Bool {
 }
 
 test "every set of three two-segment routes acts as the model does" {
-  patterns = sequences(Piece.all, 2)
+  patterns = sequences(Piece.all.filter(piece => piece != :path), 2)
   requests = sequences(Value.all, 2)
+  for i in 0..patterns.size {
+    for j in 0..=i {
+      for k in 0..patterns.size {
+        _ = compare_with_model([patterns[i], patterns[k], patterns[j]], requests)
+      }
+    }
+  }
+}
+
+test "every pair of a route with a path parameter and another acts as the model does" {
+  patterns = routes_up_to([:a, :one, :int, :uuid, :text], 2)
+  requests = sequences_up_to(Value.all, 3)
+  for open in patterns.filter(route => route.has(:path)) {
+    for other in patterns {
+      expect compare_with_model([open, other], requests)
+        == compare_with_model([other, open], requests)
+    }
+  }
+}
+
+test "every set of three routes of different lengths acts as the model does" {
+  patterns = routes_up_to([:a, :text], 3)
+  requests = sequences_up_to([Value.a, Value.other, Value.slash], 4)
   for i in 0..patterns.size {
     for j in 0..=i {
       for k in 0..patterns.size {
@@ -143,10 +231,17 @@ test "every set of three two-segment routes acts as the model does" {
 
 // A route that makes a tie is dropped again, so that large sets are accepted too.
 test "a growing set of routes acts as the model does" (drawn: List<(Piece, Piece, Piece?)>) {
-  requests = sequences(Value.all, 2) + sequences(Value.all, 3)
+  requests = sequences_up_to(Value.all, 3) + sequences(Value.all, 3).map(start => start + [:other])
   var routes = List<List<Piece>>()
   for (first, second, third) in drawn {
-    routes.push(if third is some(last) { [first, second, last] } else { [first, second] })
+    var route: List<Piece> = if third is some(last) {
+      [first, second, last]
+    } else {
+      [first, second]
+    }
+
+    if route.find(:path) is some(at) { route.truncate(at + 1) }
+    routes.push(route)
     if not compare_with_model(routes, requests) { _ = routes.pop() }
   }
 }

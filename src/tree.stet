@@ -3,7 +3,8 @@
 // A node has one branch for all parameters, and types are tested where a pattern ends. With a
 // branch for each type, no order of trying them would suit both /{int}/a against /{text}/{text},
 // and /{text}/a against /{int}/{text}. With one, trying literals first always finds the winner.
-import ./pattern { Pattern, Segment, aligned }
+// Only a path parameter has a branch of its own, which comes last since it loses to the others.
+import ./pattern { Pattern, Segment, aligned, is_open }
 
 pub const root: Size = 0
 
@@ -11,6 +12,8 @@ pub const root: Size = 0
 pub data Node {
   literals: Map<Text, Size> = Map(),
   parameter: Size? = none,
+  rest: Size? = none,
+  takes_more: Bool = false,  // A path parameter ends here, so any further segment stays here.
   ends: List<Size> = [],  // The ids of the patterns that end here. They differ only in their types.
 }
 
@@ -22,6 +25,7 @@ pub type Tree { pub readonly nodes: List<Node>, pub readonly patterns: List<Patt
 fn Node.child(self, segment: Segment) -> Size? {
   match segment {
     :literal(word) => try @literals.get(word)
+    :parameter(:path) => @rest
     :parameter(_) => @parameter
   }
 }
@@ -38,6 +42,7 @@ spec fn node_at(nodes: [Node], pattern: [Segment], depth: Int) -> Int? {
 spec fn is_filed(nodes: [Node], pattern: [Segment], id: Int) -> Bool {
   node_at(nodes, pattern, pattern.size) is some(at)
     and 0 <= at < nodes.size
+    and (nodes[at].takes_more or not is_open(pattern))
     and any end in nodes[at].ends { end == id }
 }
 
@@ -46,6 +51,8 @@ spec fn extends(after: [Node], before: [Node]) -> Bool {
   after.size >= before.size and every at in 0..before.size {
     (every word, child in before[at].literals { after[at].literals.get(word) == child })
       and (before[at].parameter is none or after[at].parameter == before[at].parameter)
+      and (before[at].rest is none or after[at].rest == before[at].rest)
+      and (after[at].takes_more or not before[at].takes_more)
       and every end in before[at].ends { after[at].ends.has(end) }
   }
 }
@@ -80,6 +87,7 @@ pub fn Tree.add(edit self, pattern: [Segment]) -> Size {
 
   added = @patterns.size
   @nodes[last].ends.push(added)
+  if is_open(pattern) { @nodes[last].takes_more = true }
   @patterns.push(pattern)
   prove every id in 0..@patterns.size { is_filed(@nodes, @patterns[id], id) }
 
@@ -111,6 +119,7 @@ fn make_child(edit nodes: List<Node>, parent: Size, segment: Segment) -> Size {
   added = nodes.size
   match segment {
     :literal(word) => nodes[parent].literals[word] = added
+    :parameter(:path) => nodes[parent].rest = added
     :parameter(_) => nodes[parent].parameter = added
   }
 
@@ -138,20 +147,36 @@ pub fn Tree.candidates(self, query: [Segment]) -> List<Size> {
   for depth, segment in query {
     invariant every pattern in @patterns {
       if aligned(pattern, query) {
-        any at in reached { node_at(@nodes, pattern, depth) == at }
+        any at in reached { node_at(@nodes, pattern, min(depth, pattern.size)) == at }
       }
     }
 
     prove every pattern in @patterns {
-      if aligned(pattern, query) { node_at(@nodes, pattern, depth + 1) is not none }
+      if depth < pattern.size { node_at(@nodes, pattern, depth + 1) is not none }
     } by {
       passes_through(@nodes, pattern, depth + 1, pattern.size)
     }
 
-    reached = reached.flat_map(at => @nodes[at].branches(segment))
+    reached = reached.flat_map(at => {
+      var next = @nodes[at].branches(segment)
+      if @nodes[at].takes_more { next.push(at) }
+      next
+    })
   }
 
-  reached.flat_map(at => @nodes[at].ends)
+  ids = reached.flat_map(at => @nodes[at].ends)
+  if is_open(query) { ids + @ends_below(reached) } else { ids }
+}
+
+// The ids of the patterns that pass through one of these nodes, and go on.
+fn Tree.ends_below(self, starts: [Size]) -> List<Size> {
+  var reached = copy starts, ids = List<Size>()
+  while not reached.is_empty() {
+    reached = reached.flat_map(at => @nodes[at].branches(:parameter(:path)))
+    ids.extend(reached.flat_map(at => @nodes[at].ends))
+  }
+
+  ids
 }
 
 // The children that a segment can lead to.
@@ -169,5 +194,6 @@ fn Node.branches(self, segment: Segment) -> List<Size> {
   }
 
   if @parameter is some(child) { children.push(child) }
+  if @rest is some(child) { children.push(child) }
   children
 }

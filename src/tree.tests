@@ -27,3 +27,15 @@ test "candidates have the same length, and no literal that disagrees" {
   expect tree.candidates([:literal("teams"), :parameter(:text)]) == [4]
   expect tree.candidates([:parameter(:text), :parameter(:text)]) == [2, 1, 3, 4]
 }
+
+test "a path parameter lines up with any longer pattern, and is the last to be tried" {
+  var tree = sample()
+  expect tree.add([:parameter(:path)]) == 5
+  expect tree.add([:literal("users"), :parameter(:path)]) == 6
+  expect tree.candidates([]) == [0]
+  expect tree.candidates([:literal("users")]) == [5]
+  expect tree.candidates([:literal("users"), :literal("feed")]) == [1, 3, 6, 4, 5]
+  expect tree.candidates([:literal("users"), :literal("me"), :literal("feed")]) == [6, 5]
+  expect tree.candidates([:literal("teams"), :parameter(:path)]) == [4, 5]
+  expect tree.candidates([:parameter(:path)]).sorted() == [1, 2, 3, 4, 5, 6]
+}
