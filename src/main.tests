@@ -267,6 +267,151 @@ test "a route can't add to a group's path parameter" with scenarios {
   })
 }
 
+// Traces the request that each of the output's headlines starts with.
+fn expect_traces(routes: Str, stdout: Str) {
+  input = stdout.split_text("\n\n").map(one => one.cut_text(" -> ").0).join("\n")
+  with_routes(routes, () => {
+    expect run_command("trace app", input: input) == CommandResult { stdout }
+  })
+}
+
+test "a trace shows a path value, or the first segment that it refuses" with scenarios {
+  stdout = """
+    GET /static/js/vendor/app.js?v=3/4 -> asset
+      matches  /static/\{file:path}  line 10
+      param    file   = "js/vendor/app.js"
+      handler  asset  gets file
+
+    GET /static/caf%C3%A9/a%20b%252F.txt -> asset
+      matches  /static/\{file:path}  line 10
+      param    file   = "café/a b%2F.txt"
+      handler  asset  gets file
+
+    GET /static/7 -> asset
+      matches  /static/\{file:path}  line 10
+      param    file   = "7"
+      handler  asset  gets file
+
+    GET /static -> 404 unknown path
+
+    GET /static/js/ -> 404 unknown path
+      misses   /static/\{file:path}  line 10: "" isn't a path segment
+
+    GET /static/lib/js%2Fapp.js -> 404 unknown path
+      misses   /static/\{file:path}  line 10: "js/app.js" isn't a path segment
+
+    GET /static//etc/passwd -> 404 unknown path
+      misses   /static/\{file:path}  line 10: "" isn't a path segment
+
+    PUT /drives/7/tax/2026.pdf -> upload
+      matches  /drives/\{id:int}/\{name:path}  line 8
+      param    id         = 7
+      param    name       = "tax/2026.pdf"
+      step     sign_in    provides user for can_read
+      step     load_doc   provides doc for can_read
+      step     can_read   checked on line 6
+      step     can_write  checked on line 8
+      handler  upload     gets id, name
+
+    POST /drives/7/tax/2026.pdf -> 405 unsupported method (allowed: GET, PUT)
+      matches  /drives/\{id:int}/\{name:path}  line 7
+
+    GET /drives/x/tax/2026.pdf -> 404 unknown path
+      misses   /drives/\{id:int}/\{name:path}  line 7: "x" isn't an int
+
+    """
+
+  expect_traces(drives, stdout)
+}
+
+test "a trace says when a route loses because its path parameter takes more" with scenarios {
+  routes = """
+    GET /wiki/\{page:path} -> wiki needs page
+    PUT /wiki/\{space:text} -> put_space needs space
+    GET /wiki/\{year:int}/\{post:path} -> archive needs year, post
+    GET /wiki/\{space:text}/edit -> edit_space needs space
+    """
+
+  stdout = """
+    PUT /wiki/team -> put_space
+      matches  /wiki/\{space:text}  line 2
+      beats    /wiki/\{page:path}   line 1: its path parameter takes more
+      param    space      = "team"
+      handler  put_space  gets space
+
+    GET /wiki/team -> 405 unsupported method (allowed: PUT)
+      matches  /wiki/\{space:text}  line 2
+      beats    /wiki/\{page:path}   line 1: its path parameter takes more
+
+    GET /wiki/2026/may/launch -> archive
+      matches  /wiki/\{year:int}/\{post:path}  line 3
+      beats    /wiki/\{page:path}             line 1: its path parameter takes more
+      param    year     = 2026
+      param    post     = "may/launch"
+      handler  archive  gets year, post
+
+    GET /wiki/team/edit/old -> wiki
+      matches  /wiki/\{page:path}             line 1
+      misses   /wiki/\{year:int}/\{post:path}  line 3: "team" isn't an int
+      param    page  = "team/edit/old"
+      handler  wiki  gets page
+
+    """
+
+  expect_traces(routes, stdout)
+}
+
+test "a literal decides before a path parameter does, and can settle a tie" with scenarios {
+  routes = """
+    GET /static/\{file:path} -> asset needs file
+    GET /\{lang:text}/about -> about needs lang
+    GET /static/about -> about_assets
+    GET /\{a:text}/\{b:text}/\{c:text} -> three
+    """
+
+  stdout = """
+    GET /static/css/site.css -> asset
+      matches  /static/\{file:path}          line 1
+      beats    /\{a:text}/\{b:text}/\{c:text}  line 4: a literal beats a parameter
+      param    file   = "css/site.css"
+      handler  asset  gets file
+
+    GET /fr/about -> about
+      matches  /\{lang:text}/about  line 2
+      param    lang   = "fr"
+      handler  about  gets lang
+
+    GET /static/about/team/ann.png -> asset
+      matches  /static/\{file:path}  line 1
+      param    file   = "about/team/ann.png"
+      handler  asset  gets file
+
+    GET /static/css/a%2Fb -> three
+      matches  /\{a:text}/\{b:text}/\{c:text}  line 4
+      misses   /static/\{file:path}          line 1: "a/b" isn't a path segment
+      param    a      = "static"
+      param    b      = "css"
+      param    c      = "a/b"
+      handler  three
+
+    """
+
+  expect_traces(routes, stdout)
+}
+
+test "a path parameter can't settle a tie between texts, which may hold a slash" with scenarios {
+  routes = """
+    GET /a/\{x:text}/\{y:text} -> one
+    GET /\{x:text}/b/\{y:text} -> two
+    GET /a/b/\{rest:path} -> three
+    """
+
+  with_routes(routes, () => {
+    ran = run_command("list app")
+    expect ran.exit_code == 1 and ran.stdout == "" and ran.stderr.contains("ties with")
+  })
+}
+
 const sample_routes: [u8] = embed "../examples/projects.routes"
 const sample_requests: [u8] = embed "../examples/projects.requests"
 

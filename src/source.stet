@@ -34,6 +34,16 @@ pub data Parameter { name: Text, kind: Kind, position: Size }
 pub data Problem { line: Int, message: Text }
 pub data Rejected { problems: List<Problem> }
 
+// The parameter's value, in a path that its route matches.
+pub fn Parameter.value_in(self, path: [Text]) -> Text {
+  require @position < path.size
+  claim if @kind is :path and every segment in path[@position..] { not segment.has('/') } {
+    result.parts('/') == path[@position..].map(segment => segment.bytes)
+  }
+
+  if @kind is :path { path[@position..].join("/") } else { path[@position] }
+}
+
 pub fn Route.title(self) -> Text { "{@method} {@path}" }
 
 pub fn Route.has_parameter(self, name: Str) -> Bool {

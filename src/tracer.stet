@@ -2,7 +2,7 @@
 import printf
 import unicode
 import ./compiler { Program }
-import ./pattern { exactly }
+import ./pattern { Segment, exactly, has_literals_of, segment_at }
 import ./plan { checks_on }
 import ./python
 import ./source { Route }
@@ -83,8 +83,8 @@ fn call_rows(program: Program, path: [Text], at: Size) -> List<Row> {
   route = program.router.routes[at]
   var rows = List<Row>(), handler: Row = ["handler", route.handler]
   for parameter in route.parameters {
-    value = path[parameter.position]
-    shown = if parameter.kind is :text { quoted(value) } else { value }
+    value = parameter.value_in(path)
+    shown = if parameter.kind is :text | :path { quoted(value) } else { value }
     rows.push(["param", parameter.name, "= {shown}"])
   }
 
@@ -100,15 +100,31 @@ fn rival_rows(program: Program, path: [Text], winner: Route?) -> List<Row> {
   var rows = List<Row>()
   for id in program.router.matcher.tree.candidates(exactly(path)) {
     rival = program.router.first_route(id)
-    if rival.parameters.first_where(one => not one.kind.accepts(path[one.position])) is some(miss) {
-      reason = "{quoted(path[miss.position])} isn't {miss.kind.description}"
+    if type_miss(rival.pattern, path) is some(reason) {
       rows.push(["misses", rival.path, "line {rival.line}: {reason}"])
     } else if winner is some(best) and best.pattern != rival.pattern {
-      rows.push(["beats", rival.path, "line {rival.line}: a literal beats a parameter"])
+      reason = if has_literals_of(rival.pattern, best.pattern) {
+        "its path parameter takes more"
+      } else {
+        "a literal beats a parameter"
+      }
+
+      rows.push(["beats", rival.path, "line {rival.line}: {reason}"])
     }
   }
 
   rows
+}
+
+// What's wrong with the first segment that a parameter refuses.
+fn type_miss(pattern: [Segment], path: [Text]) -> Text? {
+  for at, value in path {
+    if segment_at(pattern, at) is :parameter(kind) and not kind.accepts(value) {
+      return "{quoted(value)} isn't {kind.description}"
+    }
+  }
+
+  none
 }
 
 // Each step, with the reason that it's in the plan.

@@ -53,3 +53,20 @@ test "a trace doesn't drop an invisible character from a value" {
 }
 
 expect traced("GET", "/api/users/Zo%C3%AB%20Li").contains(`= "Zoë Li"`)
+
+test "a route that misses twice gets one row, about the earlier segment" {
+  program = compiler.compile_text(`GET /{id:int}/{rest:path} -> show`)
+  for (target_text, reason) in [
+    ("/x/a%2Fb", `"x" isn't an int`),
+    ("/1/a/b%2Fc/", `"b/c" isn't a path segment`),
+  ] {
+    rows = explain(program, Request { method: "GET", target: target_text }).lines()[1..].join("\n")
+    expect rows == "  misses   /\{id:int}/\{rest:path}  line 1: {reason}"
+  }
+}
+
+test "a path value keeps its backslashes and control characters, and a trace escapes them" {
+  program = compiler.compile_text(`GET /{rest:path} -> show`)
+  output = explain(program, Request { method: "GET", target: "/..%5Ca/%0A" })
+  expect output.contains(`= "..\\a/\U0000000a"`)
+}
