@@ -1,9 +1,9 @@
 // The output of `routec code`: the matching tree and each endpoint's steps, as a Python module.
 import ./compiler { Program }
-import ./pattern { Kind }
+import ./pattern { is_open }
 import ./plan { checks_on }
 import ./router { Router }
-import ./source { Check, Route, Step }
+import ./source { Check, Parameter, Route, Step }
 import ./tree
 
 // The part that's the same for every routes file.
@@ -48,8 +48,8 @@ fn write_tree(edit code: Text, router: Router) {
   }
 }
 
-// Literals come before the parameter, and a branch that finds nothing falls through to the next. So
-// the first pattern that matches is the one that beats all others.
+// Literals come first and a path parameter last, and a branch that finds nothing falls through to
+// the next. So the first pattern that matches is the one that beats all others.
 fn write_node(
   edit code: Text,
   router: Router,
@@ -85,8 +85,9 @@ fn write_node(
     )
   }
 
-  if branches.parameter is some(child) {
-    code.add("{indent}if count > {depth}:  # segments[{depth}] as a parameter\n")
+  for (branch, role) in [(branches.parameter, "as a parameter"), (branches.rest, "and the rest")] {
+    child = branch else continue
+    code.add("{indent}if count > {depth}:  # segments[{depth}] {role}\n")
     write_node(
       edit code,
       router,
@@ -99,10 +100,9 @@ fn write_node(
 
 fn write_end(edit code: Text, router: Router, id: Size, indent: Str, is_in_generator: Bool) {
   route = router.first_route(id)
-  var tests: List<Text> = ["count == {route.pattern.size}"]
-  for parameter in route.parameters {
-    tests.push("_is_{parameter.kind.name}(segments[{parameter.position}])")
-  }
+  var tests = List<Text>()
+  if not is_open(route.pattern) { tests.push("count == {route.pattern.size}") }
+  for parameter in route.parameters { tests.push(type_test(parameter)) }
 
   entries = router.methods[id].map((method, at) => {
     "{quoted(method)}: {endpoint_function(router.routes[at])}"
@@ -117,8 +117,7 @@ fn write_endpoint(edit code: Text, route: Route, steps: [Step], checks: [Check])
   code.add("\n\ndef {endpoint_function(route)}(app, request, segments):\n")
   code.add("    # {route.title()}\n")
   for parameter in route.parameters {
-    value = converted(parameter.kind, "segments[{parameter.position}]")
-    code.add("    {variable(parameter.name)} = {value}\n")
+    code.add("    {variable(parameter.name)} = {converted(parameter)}\n")
   }
 
   checked = Set.of(checks.map(check => check.step))
@@ -136,11 +135,22 @@ fn write_endpoint(edit code: Text, route: Route, steps: [Step], checks: [Check])
   code.add("    return {call(route.handler, route.needs)}\n")
 }
 
-fn converted(kind: Kind, segment: Str) -> Text {
-  match kind {
+fn type_test(parameter: Parameter) -> Text {
+  Parameter { kind, position, .. } = parameter
+  if kind is :path {
+    "all(map(_is_path, segments[{position}:]))"
+  } else {
+    "_is_{kind.name}(segments[{position}])"
+  }
+}
+
+fn converted(parameter: Parameter) -> Text {
+  segment = "segments[{parameter.position}]"
+  match parameter.kind {
     :int => "int({segment})"
     :uuid => "_UUID({segment})"
-    :text | :path => segment
+    :text => segment
+    :path => "\"/\".join(segments[{parameter.position}:])"
   }
 }
 

@@ -78,6 +78,10 @@ def _is_text(segment):
     return segment != ""
 
 
+def _is_path(segment):
+    return segment != "" and "/" not in segment
+
+
 def _expect_none(result):
     # Otherwise a check that returned False, or a coroutine, would let every request through.
     if result is not None:

@@ -183,6 +183,24 @@ for target in ["", "a", "xa", "*", "?/a", "#/a", " /a", "%2Fa", "\\a", "http://h
 for target in ["/A", "/a/", "//a", "//host/a", "/a ", "/a\n", "/a;x", "/a%3F", "/%2561", "/a%00"]:
     assert failure_of(dispatch, None, "GET", target).status == 404, target
 
+# A path value is the rest of the segments, decoded once. If one is refused, other routes may match.
+dispatch = compiled("""
+    GET /{all:path} -> page needs all
+    GET /static/{map:path} -> asset needs map
+    PUT /{a:text}/{b:text} -> pair needs b
+""")
+app = SimpleNamespace(**{n: lambda _, value, n=n: (n, value) for n in ("page", "asset", "pair")})
+assert dispatch(app, "GET", "/static/js/vendor/app.js?v=3/4") == ("asset", "js/vendor/app.js")
+assert dispatch(app, "GET", "/static/caf%C3%A9/a%252F%5C%0A") == ("asset", "café/a%2F\\\n")
+assert dispatch(app, "GET", "/static/7") == ("asset", "7")
+assert dispatch(app, "GET", "/static") == ("page", "static")
+assert dispatch(app, "PUT", "/static/js%2Fapp.js") == ("pair", "js/app.js")
+assert failure_of(dispatch, None, "GET", "/a/b").allowed == ["PUT"]
+for target in ["/", "/static/", "/static/js/", "/static//etc/passwd", "/static/js/%2Fetc"]:
+    assert failure_of(dispatch, None, "GET", target).status == 404, target
+for target in ["/static/a/../b", "/static/a/%2e", "/static/a/..%2Fb"]:
+    assert failure_of(dispatch, None, "GET", target).status == 400, target
+
 # A tree that's deeper than Python can indent, or recurse, still falls back from a literal to a
 # parameter. Its functions hold 40 levels each, so the fork is tried on both sides of their edges.
 app = SimpleNamespace(literal=lambda _: "literal", parameter=lambda _: "parameter")
