@@ -52,7 +52,12 @@ pub fn compile_text(text: Str) -> Program {
   claim if succeeds { has_no_idle_check(result.router.routes, statements) }
   claim if succeeds {
     is_as_written(
-      Source { groups: result.groups, steps: result.steps, routes: result.router.routes },
+      Source {
+        groups: result.groups,
+        group_tree: result.router.group_tree,
+        steps: result.steps,
+        routes: result.router.routes,
+      },
       statements,
     )
   }
@@ -77,6 +82,7 @@ pub fn compile_text(text: Str) -> Program {
 fn compile(file: Source) -> Program {
   claim if succeeds {
     result.router.routes == file.routes
+      and identical(result.router.group_tree, file.group_tree)
       and result.groups == file.groups
       and result.steps == file.steps
   }
@@ -89,7 +95,7 @@ fn compile(file: Source) -> Program {
     none
   }
 
-  router: Router? = Router.new(file.routes) catch e {
+  router: Router? = Router.new(file.routes, file.group_tree) catch e {
     problems.extend(e.problems)
     none
   }

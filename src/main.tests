@@ -412,6 +412,112 @@ test "a path parameter can't settle a tie between texts, which may hold a slash"
   })
 }
 
+test "an open path parameter doesn't serve what lies under a group" with scenarios {
+  routes = """
+    step require_owner
+    group /files/private \{
+      check require_owner
+      GET /\{name:text} -> private_file needs name
+    }
+    GET /files/\{name:path} -> public_file needs name
+    group /files/drafts \{
+    }
+    group /files/team \{
+      check require_owner
+      GET /\{name:path} -> team_file needs name
+    }
+    group /files/by_id/\{id:int} \{
+    }
+    """
+
+  stdout = """
+    GET /files/private/tax/2026.pdf -> 404 unknown path
+      stops    /files/\{name:path}  line 6: the group on line 2 keeps this path
+
+    POST /files/%70rivate -> 404 unknown path
+      stops    /files/\{name:path}  line 6: the group on line 2 keeps this path
+
+    GET /files/private/plan.txt -> private_file
+      matches  /files/private/\{name:text}  line 4
+      beats    /files/\{name:path}          line 6: a literal beats a parameter
+      param    name           = "plan.txt"
+      step     require_owner  checked on line 3
+      handler  private_file   gets name
+
+    GET /files/privateer/private/map -> public_file
+      matches  /files/\{name:path}  line 6
+      param    name         = "privateer/private/map"
+      handler  public_file  gets name
+
+    GET /files/drafts/a -> 404 unknown path
+      stops    /files/\{name:path}  line 6: the group on line 7 keeps this path
+
+    GET /files/team/files/team/a -> team_file
+      matches  /files/team/\{name:path}  line 11
+      beats    /files/\{name:path}       line 6: a literal beats a parameter
+      param    name           = "files/team/a"
+      step     require_owner  checked on line 10
+      handler  team_file      gets name
+
+    GET /files/by_id/7/a -> 404 unknown path
+      stops    /files/\{name:path}  line 6: the group on line 13 keeps this path
+
+    GET /files/by_id/seven/a -> public_file
+      matches  /files/\{name:path}  line 6
+      param    name         = "by_id/seven/a"
+      handler  public_file  gets name
+
+    """
+
+  expect_traces(routes, stdout)
+}
+
+test "a fallback page doesn't answer a mistyped call" with scenarios {
+  routes = """
+    step sign_in provides user
+    group /api \{
+      group /projects \{
+        check sign_in
+        GET /\{id:int} -> show_project needs id
+      }
+    }
+    group \{
+      check sign_in
+      GET /\{page:path} -> front_end
+    }
+    """
+
+  stdout = """
+    GET /projects/7/board -> front_end
+      matches  /\{page:path}  line 10
+      param    page       = "projects/7/board"
+      step     sign_in    checked on line 9
+      handler  front_end
+
+    POST /projects -> 405 unsupported method (allowed: GET)
+      matches  /\{page:path}  line 10
+
+    GET / -> 404 unknown path
+
+    GET /api/projects/7 -> show_project
+      matches  /api/projects/\{id:int}  line 5
+      beats    /\{page:path}            line 10: a literal beats a parameter
+      param    id            = 7
+      step     sign_in       checked on line 4
+      handler  show_project  gets id
+
+    GET /api/projects/seven -> 404 unknown path
+      stops    /\{page:path}            line 10: the group on line 2 keeps this path
+      misses   /api/projects/\{id:int}  line 5: "seven" isn't an int
+
+    DELETE /api/porjects/7 -> 404 unknown path
+      stops    /\{page:path}  line 10: the group on line 2 keeps this path
+
+    """
+
+  expect_traces(routes, stdout)
+}
+
 const sample_routes: [u8] = embed "../examples/projects.routes"
 const sample_requests: [u8] = embed "../examples/projects.requests"
 

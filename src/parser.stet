@@ -1,6 +1,7 @@
 // Puts a routes file's statements together, by working out which groups each one is inside.
 part proofs/parser
 
+import ./group_tree { GroupTree }
 import ./nesting {
   covers, depth, has_its_checks, is_as_written, is_balanced, is_written_route, is_written_step,
   keeps_all, keeps_checks, lists, lists_parameters, prefix_for, sees_its_steps,
@@ -8,8 +9,13 @@ import ./nesting {
 import ./source { Check, Group, Parameter, Problem, Route, Source, Step }
 import ./statement { Part, RouteLine, Statement, StepLine }
 
-// A group is complete if its whole path ends in a path parameter, so that nothing can be added.
-type OpenGroup { id: Size, prefix: List<Part>, line: Int, is_complete: Bool = false }
+type OpenGroup {
+  id: Size,
+  prefix: List<Part>,
+  line: Int,
+  place: Size = group_tree.root,  // Where its whole path ends.
+  is_complete: Bool = false,      // That path ends in a path parameter, so nothing can be added.
+}
 
 // Fails with the first Problem that it meets.
 pub fn parse(text: Str) -> Source {
@@ -23,6 +29,7 @@ fn nest(statements: [Statement]) -> Source {
 
   var groups: List<Group> = [Group {}], steps = List<Step>(), routes = List<Route>()
   var open: List<OpenGroup> = [OpenGroup { id: 0, prefix: [], line: 0 }]
+  var paths = GroupTree.new()
   for index, written in statements {
     // The stack holds the groups around this line, and spells out their paths.
     invariant are_prefixes_kept(statements, index, open)
@@ -43,8 +50,10 @@ fn nest(statements: [Statement]) -> Source {
       :blank => {}
       :malformed(message) => fail Problem { line, message }
       :open_group(prefix) => {
-        is_complete = completes_path(open[open.size - 1], prefix, line)
-        open.push(OpenGroup { id: groups.size, prefix, line, is_complete })
+        outer = open[open.size - 1]
+        is_complete = completes_path(outer, prefix, line)
+        place = paths.add(outer.place, prefix.map(part => part.segment), line)
+        open.push(OpenGroup { id: groups.size, prefix, line, place, is_complete })
         groups.push(Group {})
       }
       :close_group => {
@@ -74,7 +83,7 @@ fn nest(statements: [Statement]) -> Source {
   }
 
   proof checks_are_kept(statements, routes, groups)
-  Source { groups, steps, routes }
+  Source { groups, group_tree: paths, steps, routes }
 }
 
 // Whether the whole path ends in a path parameter, once these parts are added to the group's. Fails

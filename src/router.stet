@@ -1,6 +1,7 @@
 // Decides which route a request reaches. The path is chosen first, and only then the method.
+import ./group_tree { GroupTree }
 import ./matcher { Matcher, Tie }
-import ./pattern { Segment, beats, intersection, matches }
+import ./pattern { Segment, beats, intersection, is_open, matches }
 import ./source { Problem, Rejected, Route }
 import ./tree { Tree }
 
@@ -11,10 +12,15 @@ pub type Router {
   pub readonly routes: List<Route>,
   pub readonly matcher: Matcher,
   pub readonly methods: List<Methods>,  // By pattern id.
+  pub readonly group_tree: GroupTree,
 }
   claim is_indexed(@routes, @routes.size, @matcher.tree, @methods)
 
-pub type Outcome = found(route: Size) | wrong_method(pattern: Size) | not_found
+pub type Outcome =
+  | found(route: Size)
+  | wrong_method(pattern: Size)
+  | kept(pattern: Size, group_line: Int)  // The pattern wins, but a group keeps the path from it.
+  | not_found
 
 // Whether the tree and `methods` hold the first `count` routes, and nothing that isn't a route.
 spec fn is_indexed(routes: [Route], count: Int, tree: Tree, methods: [Methods]) -> Bool {
@@ -44,14 +50,23 @@ pub spec fn has_route(routes: [Route], method: Str, pattern: [Segment]) -> Bool 
   any route in routes { route.method == method and route.pattern == pattern }
 }
 
+// Whether a group keeps the path from this pattern's path parameter.
+pub spec fn is_kept(path: [Text], pattern: [Segment], groups: GroupTree) -> Bool {
+  is_open(pattern) and any place in groups.places {
+    place.line is not none and group_tree.keeps(place.path, path, pattern.size - 1)
+  }
+}
+
 spec fn is_spelled_out(path: [Text], pattern: [Segment]) -> Bool {
   pattern.size == path.size
     and every i in 0..path.size { pattern[i] is :literal(word) and word == path[i] }
 }
 
 // Fails if two routes are the same, or tie.
-pub fn Router.new(routes: [Route]) -> Router {
-  claim if succeeds { result.routes == routes }
+pub fn Router.new(routes: [Route], groups: GroupTree) -> Router {
+  claim if succeeds {
+    result.routes == routes and identical(result.group_tree, groups)
+  }
 
   var tree = Tree.new(), methods = List<Methods>(), problems = List<Problem>()
   for at, route in routes {
@@ -71,7 +86,7 @@ pub fn Router.new(routes: [Route]) -> Router {
   }
 
   if not problems.is_empty() { fail Rejected { problems } }
-  Router { routes, matcher, methods }
+  Router { routes, matcher, methods, group_tree: groups }
 }
 
 fn duplicate(route: Route, earlier: Route) -> Problem {
@@ -98,11 +113,23 @@ pub fn Router.dispatch(self, method: Str, path: [Text]) -> Outcome {
 
   // The route that's found has the method and the winning path, and no other route has both.
   claim if result is :found(at) {
-    at < @routes.size and @routes[at].method == method and wins(@routes[at].pattern, @routes, path)
+    at < @routes.size
+      and @routes[at].method == method
+      and wins(@routes[at].pattern, @routes, path)
+      and not is_kept(path, @routes[at].pattern, @group_tree)
   }
 
   claim every at, route in @routes {
-    if route.method == method and wins(route.pattern, @routes, path) { result == :found(at) }
+    if route.method == method and wins(route.pattern, @routes, path) {
+      result == :found(at) or is_kept(path, route.pattern, @group_tree)
+    }
+  }
+
+  // A group only stops a request by keeping it from the winning path, whatever the method.
+  claim if result is :kept(id, _) {
+    id < @methods.size
+      and wins(@pattern(id), @routes, path)
+      and is_kept(path, @pattern(id), @group_tree)
   }
 
   // An unsupported method is reported against the winning path, which has no route for it.
@@ -110,6 +137,7 @@ pub fn Router.dispatch(self, method: Str, path: [Text]) -> Outcome {
     id < @methods.size
       and wins(@pattern(id), @routes, path)
       and not has_route(@routes, method, @pattern(id))
+      and not is_kept(path, @pattern(id), @group_tree)
   }
 
   // These four state the harm without `matches` or `beats`, in case either has a slip. No other
@@ -150,6 +178,11 @@ pub fn Router.dispatch(self, method: Str, path: [Text]) -> Outcome {
   }
 
   id = @matcher.winner(path) else return :not_found
+  winner = @matcher.tree.patterns[id]
+  if is_open(winner) and @group_tree.keeper(path, winner.size - 1) is some(line) {
+    return :kept(id, line)
+  }
+
   at = @methods[id].get(method) else return :wrong_method(id)
   :found(at)
 }

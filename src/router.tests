@@ -1,6 +1,9 @@
 import ./parser
 
-fn router_of(lines: [Str]) -> Router { Router.new(parser.parse(lines.join("\n")).routes) }
+fn router_of(lines: [Str]) -> Router {
+  file = parser.parse(lines.join("\n"))
+  Router.new(file.routes, file.group_tree)
+}
 
 fn problems_in(lines: [Str]) -> List<Text> {
   _ = router_of(lines) catch e {
@@ -57,6 +60,23 @@ test "a tie with a path parameter shows a path that a route can be written for" 
     expect problems_in([`GET /a/{p:path} -> one`, "GET {path} -> two"])
       == ["2: {path} ties with /a/\{p:path} (line 1) on {shared}. {advice}"]
   }
+}
+
+test "a path that's kept from the winner isn't offered to another route" {
+  router =
+    router_of([`GET /a/{rest:path} -> rest`, `GET /{x:text}/{y:text} -> pair`, `group /a/b {`, "}"])
+
+  expect router.dispatch(each("GET", "PUT"), ["a", "b"]) == :kept(0, 3)
+  expect router.dispatch("GET", ["a", "c"]) == :found(0)
+
+  // A group only keeps a path from a path parameter, and it doesn't settle a tie.
+  expect router_of([`GET /{x:text} -> one`, `group /a {`, "}"]).dispatch("GET", ["a"]) == :found(0)
+  expect problems_in([
+    `GET /a/{p:path} -> a`,
+    `GET /{x:text}/b/{p:path} -> b`,
+    `group /a/b {`,
+    "}",
+  ]).size == 1
 }
 
 // The model below is written from the spec's words. It uses nothing of the router's, and finds ties
@@ -174,7 +194,7 @@ fn compare_with_model(routes: [List<Piece>], requests: [List<Value>]) -> Bool {
 
   has_tie = has_unsettled_tie(routes, requests)
   parsed = parser.parse(text)
-  router = Router.new(parsed.routes) catch _ {
+  router = Router.new(parsed.routes, parsed.group_tree) catch _ {
     expect has_tie
 
     // Only with a path parameter can a file be rejected though every request has a winner.

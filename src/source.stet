@@ -1,8 +1,15 @@
 // What a routes file says, with each route's enclosing groups already worked out.
+import ./group_tree { GroupTree }
 import ./pattern { Kind, Pattern }
 
 // Group 0 is the whole file.
-pub data Source { groups: List<Group>, steps: List<Step>, routes: List<Route> }
+pub data Source {
+  groups: List<Group>,
+  group_tree: GroupTree,
+  steps: List<Step>,
+  routes: List<Route>,
+}
+
 pub data Group { checks: List<Check> = [] }
 
 // A demand that the step of this name runs before the handler.

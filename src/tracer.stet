@@ -62,6 +62,17 @@ fn follow(program: Program, request: Request) -> Trace {
   router = program.router
   match router.dispatch(request.method, path) {
     :not_found => Trace { verdict: "404 unknown path", paths: rival_rows(program, path, none) }
+    :kept(id, group_line) => {
+      winner = if router.methods[id].get(request.method) is some(at) {
+        router.routes[at]
+      } else {
+        router.first_route(id)
+      }
+
+      reason = "the group on line {group_line} keeps this path"
+      stop: Row = ["stops", winner.path, "line {winner.line}: {reason}"]
+      Trace { verdict: "404 unknown path", paths: [stop] + rival_rows(program, path, winner) }
+    }
     :wrong_method(id) => Trace {
       verdict: "405 unsupported method (allowed: {router.allowed(id).join(", ")})",
       paths: winner_rows(program, path, router.first_route(id)),

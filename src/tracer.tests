@@ -70,3 +70,20 @@ test "a path value keeps its backslashes and control characters, and a trace esc
   output = explain(program, Request { method: "GET", target: "/..%5Ca/%0A" })
   expect output.contains(`= "..\\a/\U0000000a"`)
 }
+
+test "a kept path shows the route that would have matched, and then its rivals" {
+  program = compiler.compile_text("""
+    GET /\{all:path} -> page
+    GET /a/\{rest:path} -> show
+    PUT /a/\{name:path} -> save
+    group /a/b \{
+    }
+    """)
+
+  (method, route, line) = each(("GET", "rest", 2), ("PUT", "name", 3), ("POST", "rest", 2))
+  expect explain(program, Request { method, target: "/a/b" }).trim_end() == """
+    {method} /a/b -> 404 unknown path
+      stops    /a/\{{route}:path}  line {line}: the group on line 4 keeps this path
+      beats    /\{all:path}     line 1: a literal beats a parameter
+    """
+}
