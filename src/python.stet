@@ -1,5 +1,6 @@
 // The output of `routec code`: the matching tree and each endpoint's steps, as a Python module.
 import ./compiler { Program }
+import ./group_tree { GroupTree }
 import ./pattern { is_open }
 import ./plan { checks_on }
 import ./router { Router }
@@ -30,6 +31,10 @@ type Subtree { node: Size, depth: Size }
 
 pub fn module_for(program: Program) -> Text {
   var code = runtime.utf8_lossy()
+  if program.router.routes.any(route => is_open(route.pattern)) {
+    write_groups(edit code, program.router.group_tree)
+  }
+
   write_tree(edit code, program.router)
   for at, route in program.router.routes {
     steps = program.plans[at].map(id => program.steps[id])
@@ -37,6 +42,28 @@ pub fn module_for(program: Program) -> Text {
   }
 
   code
+}
+
+// The table that the runtime's _is_kept searches, with a row for each place.
+fn write_groups(edit code: Text, groups: GroupTree) {
+  code.add("\n\n_GROUP_TREE = [\n")
+  for place in groups.places {
+    var literals = List<Text>(), parameters = List<Text>()
+    for segment, child in place.branches {
+      match segment {
+        :literal(word) => literals.push("{quoted(word)}: {child}")
+        :parameter(kind) => parameters.push("(_is_{kind.name}, {child})")
+      }
+    }
+
+    branches = "\{{literals.join(", ")}}, [{parameters.join(", ")}]"
+    code.add(match place.line {
+      some(line) => "    ({place.last_literal}, {branches}),  # the group on line {line}\n"
+      none => "    (-1, {branches}),\n"
+    })
+  }
+
+  code.add("]\n")
 }
 
 fn write_tree(edit code: Text, router: Router) {
@@ -66,7 +93,8 @@ fn write_node(
     if is_in_generator {
       code.add("{indent}yield {search}\n")
     } else {
-      code.add("{indent}if methods := _first_match({search}):\n{indent}    return methods\n")
+      code.add("{indent}if (methods := _first_match({search})) is not None:\n")
+      code.add("{indent}    return methods\n")
     }
 
     return
@@ -110,6 +138,11 @@ fn write_end(edit code: Text, router: Router, id: Size, indent: Str, is_in_gener
 
   verb = if is_in_generator { "yield" } else { "return" }
   code.add("{indent}if {tests.join(" and ")}:  # {route.path}\n")
+  if is_open(route.pattern) {
+    code.add("{indent}    if _is_kept(segments, {route.pattern.size - 1}):\n")
+    code.add("{indent}        {verb} \{}\n")
+  }
+
   code.add("{indent}    {verb} \{{entries.join(", ")}}\n")
 }
 

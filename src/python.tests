@@ -31,6 +31,48 @@ test "the tree tries a literal first, and an endpoint is a straight line" {
     """
 }
 
+test "a path parameter is tried last, and then asks whether a group keeps the path" {
+  code = module_for(compiler.compile_text("""
+    GET /\{page:path} -> show needs page
+    group /\{id:int}/edit \{
+      PUT / -> save
+    }
+    """))
+
+  expect code.strip_prefix(runtime.utf8_lossy())?.trim() == """
+    _GROUP_TREE = [
+        (-1, \{}, [(_is_int, 1)]),
+        (-1, \{"edit": 2}, []),
+        (1, \{}, []),  # the group on line 2
+    ]
+
+
+    def _match(segments, count):
+        if count > 0:  # segments[0] as a parameter
+            if count > 1 and segments[1] == "edit":
+                if count == 2 and _is_int(segments[0]):  # /\{id:int}/edit
+                    return \{"PUT": _save_line_3}
+        if count > 0:  # segments[0] and the rest
+            if all(map(_is_path, segments[0:])):  # /\{page:path}
+                if _is_kept(segments, 0):
+                    return \{}
+                return \{"GET": _show_line_1}
+        return None
+
+
+    def _show_line_1(app, request, segments):
+        # GET /\{page:path}
+        page = "/".join(segments[0:])
+        return app.show(request, page)
+
+
+    def _save_line_3(app, request, segments):
+        # PUT /\{id:int}/edit
+        id = int(segments[0])
+        return app.save(request)
+    """
+}
+
 test "reserved names get an underscore, and stay distinct" {
   names: List<Str> = ["user", "user_", "class", "class_", "app", "app_"]
   expect names.map(variable) == ["user", "user_", "class_", "class__", "app_", "app__"]

@@ -29,7 +29,7 @@ def dispatch(app, method, target, request=None):
     """Runs the steps and the handler for a target that's still percent-encoded."""
     segments = _split(target)
     methods = _match(segments, len(segments))
-    if methods is None:
+    if not methods:  # None if no route matches, and empty if a group keeps the path.
         raise UnknownPath(target)
     if method not in methods:
         raise UnsupportedMethod(sorted(methods))
@@ -64,6 +64,23 @@ def _first_match(search):
         else:
             searches.append(found)
     return None
+
+
+def _is_kept(segments, start):
+    # Whether a path parameter at `start` would take a literal from a group that the path is under.
+    # A row has the position of its group's last literal, or -1, and then the rows that it leads to.
+    pending = [(0, 0)]
+    while pending:
+        row, depth = pending.pop()
+        last_literal, literals, parameters = _GROUP_TREE[row]
+        if last_literal >= start:
+            return True
+        if depth < len(segments):
+            segment = segments[depth]
+            if segment in literals:
+                pending.append((literals[segment], depth + 1))
+            pending += [(child, depth + 1) for accepts, child in parameters if accepts(segment)]
+    return False
 
 
 def _is_int(segment):

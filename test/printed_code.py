@@ -216,3 +216,20 @@ for before, after in sizes + [(0, 50_000)]:
     assert dispatch(app, "GET", f"{start}/y{deep}/end") == "parameter"
     assert failure_of(dispatch, app, "PUT", f"{start}/x{deep}/end").status == 405
     assert failure_of(dispatch, app, "GET", f"{start}/x{deep}").status == 404
+
+# A group keeps its path at any depth, and then no route that the winner beat is tried.
+app = SimpleNamespace(rest=lambda _, rest: rest, other=lambda _: "other")
+for depth in (1, 37, 38, 39, 40, 41, 78, 79, 80, 81, 50_000):
+    start = "/a" * depth
+    dispatch = compiled(f"""
+        GET {start}/{{rest:path}} -> rest needs rest
+        GET /{{first:text}}{start[2:]}/{{last:text}} -> other
+        group {start}/private {{
+        }}
+    """)
+    assert dispatch(app, "GET", f"{start}/public/private") == "public/private"
+    assert dispatch(app, "GET", f"{start}/private%2Fx") == "other"
+    assert failure_of(dispatch, None, "PUT", f"{start}/public").status == 405
+    for method, end in [("GET", "private"), ("PUT", "private"), ("GET", "%70rivate/x")]:
+        error = failure_of(dispatch, None, method, f"{start}/{end}")
+        assert (error.status, error.args) == (404, (f"{start}/{end}",)), (depth, method, end)
