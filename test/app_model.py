@@ -9,7 +9,7 @@ from uuid import UUID
 METHODS = ["GET", "PUT", "GET", "PUT", "HEAD", "DELETE"]
 SEGMENTS = ["a", "b", "1", "a", "b", "{@:int}", "{@:uuid}", "{@:text}", "{@:text}"]
 VALUE_NAMES = [f"v{n}" for n in range(12)]
-TYPES = {"int": int, "uuid": UUID, "text": str}
+TYPES = {"int": int, "uuid": UUID, "text": str, "path": str}
 
 
 @dataclass(eq=False)
@@ -17,6 +17,7 @@ class Group:
     outer: "Group | None"
     parts: list  # The whole prefix, including the outer groups'.
     checks: list
+    line: int = 0
 
     def lineage(self):
         return (self.outer.lineage() if self.outer else []) + [self]
@@ -74,9 +75,15 @@ def segments_of(target):
     return None if before or not written or {".", ".."} & pieces else segments
 
 
+def is_rest(part):
+    return part.endswith(":path}")
+
+
 def fits(part, segment):
     if "{" not in part:
         return part == segment
+    if is_rest(part) and "/" in segment:
+        return False
     try:
         value = TYPES[part.strip("{}").split(":")[1]](segment)
     except ValueError:
@@ -84,21 +91,55 @@ def fits(part, segment):
     return str(value) == segment != "" and (type(value) is not int or -(2**63) <= value < 2**63)
 
 
+def stretched(parts, segments):
+    """The parts, with any path parameter repeated for each further segment."""
+    return parts + [part for part in parts if is_rest(part)] * (len(segments) - len(parts))
+
+
+def takes(parts, segments):
+    parts = stretched(parts, segments)
+    return len(parts) == len(segments) and all(map(fits, parts, segments))
+
+
+def literals(parts):
+    return {at for at, part in enumerate(parts) if "{" not in part}
+
+
+def rest_start(parts):
+    return next((at for at, part in enumerate(parts) if is_rest(part)), float("inf"))
+
+
+def given(route, segments):
+    """Each parameter's value as text, by its name."""
+    return {
+        name: "/".join(segments[at:]) if kind == "path" else segments[at]
+        for name, (at, kind) in parameters(route.parts).items()
+    }
+
+
 def winners(routes, segments):
-    """The routes that match, and that have a literal wherever any that matches does."""
-    sized = [route for route in routes if len(route.parts) == len(segments)]
-    matching = [route for route in sized if all(map(fits, route.parts, segments))]
-    literal = {at for route in matching for at, part in enumerate(route.parts) if "{" not in part}
-    return [route for route in matching if all("{" not in route.parts[at] for at in literal)]
+    """Of the matches that have a literal wherever any does, those that leave least to a path."""
+    matching = [route for route in routes if takes(route.parts, segments)]
+    literal = {at for route in matching for at in literals(route.parts)}
+    best = [route for route in matching if literals(route.parts) == literal]
+    return [r for r in best if rest_start(r.parts) == max(rest_start(b.parts) for b in best)]
 
 
-def verdict(routes, method, target):
+def keepers(groups, route, segments):
+    """The groups that keep the path from this route."""
+    start = rest_start(route.parts)
+    robbed = [group for group in groups if any(at >= start for at in literals(group.parts))]
+    starts = [segments[:size] for size in range(len(segments) + 1)]
+    return [group for group in robbed if any(takes(group.parts, first) for first in starts)]
+
+
+def verdict(groups, routes, method, target):
     """How a trace's first line ends."""
     segments = segments_of(target)
     if segments is None:
         return "400 malformed path"
     on_path = winners(routes, segments)
-    if not on_path:
+    if not on_path or keepers(groups, on_path[0], segments):
         return "404 unknown path"
     allowed = ", ".join(sorted(route.method for route in on_path))
     handlers = " ties with ".join(route.name for route in on_path if route.method == method)
@@ -112,7 +153,8 @@ def clause(keyword, names):
 class App:
     """A random routes file. Most of its names are in reach where they're used, but not all."""
 
-    def __init__(self, rng):
+    def __init__(self, rng, rest_chance=0):
+        self.rest_chance, self.groups = rest_chance, []  # How often a path parameter ends a path.
         self.rng, self.lines, self.steps, self.routes = rng, [], [], []
         self.check_lines = {}  # The group that holds each one, by its number.
         self.write_group(Group(None, [], []))
@@ -148,6 +190,10 @@ class App:
     def draw_path(self, group, size):
         start = len(group.parts)
         added = [self.rng.choice(SEGMENTS).replace("@", f"p{start + i}") for i in range(size)]
+        if any(map(is_rest, group.parts)):
+            added = []
+        elif added and self.rest_chance and self.rng.random() < self.rest_chance:
+            added[-1] = f"{{p{start + size - 1}:path}}"
         return "/" + "/".join(added), group.parts + added
 
     def draw_step(self, group):
@@ -180,9 +226,10 @@ class App:
         rng.shuffle(items)
         for item in items:
             if item == "route" and depth < 3 and rng.random() < 0.4:
-                path, parts = self.draw_path(group, rng.randint(0, 1))
+                path, parts = self.draw_path(group, rng.randint(0, 2 if self.rest_chance else 1))
                 self.lines.append(f"group {path} {{")
-                self.write_group(Group(group, parts, []))
+                self.groups.append(Group(group, parts, [], len(self.lines)))
+                self.write_group(self.groups[-1])
                 self.lines.append("}")
             elif item == "route":
                 self.lines.append(self.draw_route(group))

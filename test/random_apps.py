@@ -9,7 +9,7 @@ import random
 import subprocess
 from ast import literal_eval
 
-from app_model import METHODS, TYPES, App, Faulty, parameters, segments_of, verdict, winners
+from app_model import METHODS, TYPES, App, Faulty, given, parameters, segments_of, verdict, winners
 
 KEY = "123e4567-e89b-12d3-a456-426614174000"
 VALUES = ["a", "b", "1", "2", KEY, "other"]
@@ -23,6 +23,7 @@ ODD_VALUES = [
 ODD_METHODS = ["get", "Put", "OPTIONS", "POST", "GETS", "*"]
 ODD_STARTS = ["x", "x/", "//", "?/", "#/", "%2F", "http://host/"]
 FITTING = {"int": ["1", "2", "-1"], "uuid": [KEY], "text": VALUES}
+FITTING["path"] = VALUES + [f"{a}/{b}{c}" for a in "ab1" for b in "ab1" for c in ("", "/a")]
 REQUEST = object()
 seen = collections.Counter()
 
@@ -146,8 +147,8 @@ def expected_calls(app, route, segments):
     def value_of(need):
         if step := app.provider(need, route):
             return f"{need} from {step.name}"
-        at, kind = parameters(route.parts)[need]
-        return TYPES[kind](segments[at])
+        _, kind = parameters(route.parts)[need]
+        return TYPES[kind](given(route, segments)[need])
 
     return [(call.name, tuple(map(value_of, call.needs))) for call in app.plan(route) + [route]]
 
@@ -183,7 +184,7 @@ def compare_empty_answers(app, route, module, target):
 def compare(app, routes, module, method, target, trace):
     headline, *details = trace.strip("\n").split("\n")
     said, rows = headline.split(" -> ")[1], [line.split() for line in details]
-    assert said == verdict(routes, method, target), trace
+    assert said == verdict(app.groups, routes, method, target), trace
     segments = segments_of(target)
 
     functions = Recorder(app)
@@ -203,9 +204,9 @@ def compare(app, routes, module, method, target, trace):
 
     [route] = [route for route in routes if route.name == handler]
     assert rows[0] == ["matches", route.path(), "line", str(route.line)], trace
-    given = [(name, segments[at]) for name, (at, _) in parameters(route.parts).items()]
+    values = list(given(route, segments).items())
     shown = [line.split(maxsplit=3)[1::2] for line in details if line.startswith("  param ")]
-    assert [(name, literal_eval(s) if s[0] == '"' else s) for name, s in shown] == given, trace
+    assert [(name, literal_eval(s) if s[0] == '"' else s) for name, s in shown] == values, trace
 
     calls = expected_calls(app, route, segments)
     assert functions.calls == calls, (trace, functions.calls, calls)
@@ -229,7 +230,7 @@ def compare(app, routes, module, method, target, trace):
     return "contested" if any(row[0] == "beats" for row in rows) else "found"
 
 
-def try_app(app):
+def try_app(app, compare):
     routes = accepted_routes(app)
     compare_listing(app, routes)
     module = {}
@@ -245,18 +246,23 @@ def try_app(app):
         compare_idle_checks(app)
 
 
-for seed in range(600):
-    app = App(random.Random(seed))
-    try:
-        try_app(app)
-    except Exception:
-        print(f"With seed {seed}:", *app.lines, sep="\n")
-        raise
+def try_apps(count, rest_chance=0, compare=compare):
+    for seed in range(count):
+        app = App(random.Random(seed), rest_chance)
+        try:
+            try_app(app, compare)
+        except Exception:
+            print(f"With seed {seed}:", *app.lines, sep="\n")
+            raise
+    print(dict(seen))
 
-print(dict(seen))
-wanted = ["found", "contested", 400, 404, 405, "a step in a group", "a step that needs a parameter"]
-wanted += [f"a step with {count} values" for count in range(3)]
-wanted += ["no origin", "several origins", "a check out of reach", "a cycle", "a forged value"]
-wanted += ["an idle check alone", "an idle check among errors"]
-wanted += ["no from a check", "no from an early check", "no from a need", "no in a tuple"]
-assert all(seen[outcome] >= 100 for outcome in wanted), seen
+
+if __name__ == "__main__":
+    try_apps(600)
+    wanted = ["found", "contested", 400, 404, 405]
+    wanted += ["a step in a group", "a step that needs a parameter"]
+    wanted += [f"a step with {count} values" for count in range(3)]
+    wanted += ["no origin", "several origins", "a check out of reach", "a cycle", "a forged value"]
+    wanted += ["an idle check alone", "an idle check among errors"]
+    wanted += ["no from a check", "no from an early check", "no from a need", "no in a tuple"]
+    assert all(seen[outcome] >= 100 for outcome in wanted), seen
