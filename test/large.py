@@ -45,3 +45,28 @@ run("a chain of 100,001 steps", chain, "GET /", "last", 100_001)
 grid = [f"GET /r{n}/{{c:text}} -> row\nGET /{{r:text}}/c{n} -> column" for n in range(300)]
 grid += [f"GET /r{row}/c{column} -> cell" for row in range(300) for column in range(300)]
 run("90,000 settled ties", grid, "GET /r299/c299", "cell", 0)
+
+# Each group serves its own files, and keeps its paths from the fallback page.
+files = ["GET /{page:path} -> fallback"]
+for n in range(25_000):
+    files += [
+        f"group /things{n} {{",
+        f"GET /{{id:int}} -> show{n}",
+        f"GET /{{id:int}}/{{name:path}} -> attachment{n} needs name",
+        f"GET /static/{{name:path}} -> asset{n} needs name",
+        "}",
+    ]
+run("50,000 path parameters", files, "GET /things24999/7/a/b", "attachment24999", 0)
+
+# Finding the group that keeps a path doesn't go through all the groups.
+requests = "".join(f"GET /things{n}/typo\nGET /other{n}/page\n" for n in range(25_000))
+started = time.monotonic()
+arguments = [os.environ["PROGRAM"], "trace", "app.routes"]
+output = subprocess.check_output(arguments, input=requests, text=True, timeout=120)
+print(f"50,000 requests for the fallback page: {time.monotonic() - started:.2f} s")
+assert output.count(" keeps this path\n") == output.count(" -> fallback\n") == 25_000
+
+# No group's whole path is spelled out.
+deep[depth] = "GET /{rest:path} -> bottom needs rest"
+deep += ["GET /{page:path} -> fallback"]
+run("a path under 50,000 groups", deep, "GET " + "/a" * (depth + 10_000), "bottom", depth)
