@@ -1,5 +1,7 @@
 // What it means for a line to be written inside a group. This is only for claims. It's told by
 // counting braces, and shares nothing with the parser's stack of open groups. Lines count from 1.
+import ./group_tree { Place }
+import ./pattern { Segment }
 import ./source { Check, Group, Parameter, Route, Source, Step }
 import ./statement { Part, Statement }
 
@@ -68,6 +70,7 @@ pub spec fn is_written_route(statements: [Statement], route: Route) -> Bool {
     and statements[route.line - 1] is :route(written)
     and route.method == written.method
     and has_path(route, prefix_for(statements, route.line, route.line) + written.parts)
+    and (every at in 1..route.pattern.size { route.pattern[at - 1] is not :parameter(:path) })
     and route.handler == written.handler
     and route.needs == written.needs
     and route.checks == written.checks
@@ -130,11 +133,37 @@ spec fn covers_group(statements: [Statement], line: Int, id: Int, routes: [Route
   }
 }
 
+pub spec fn opens_group(statements: [Statement], line: Int) -> Bool {
+  0 < line <= statements.size and statements[line - 1] is :open_group(_)
+}
+
+// The whole path of the group that opens on this line.
+pub spec fn group_path(statements: [Statement], line: Int) -> [Segment] {
+  prefix_for(statements, line, line).map(part => part.segment)
+}
+
+// The places with a line are just the whole paths of the groups on the first `count` lines.
+pub spec fn has_group_paths(statements: [Statement], count: Int, places: [Place]) -> Bool {
+  (every place in places {
+    if place.line is some(line) {
+      opens_group(statements, line) and place.path == group_path(statements, line)
+    }
+  })
+    and every line in 1..=count {
+      if opens_group(statements, line) {
+        any place in places {
+          place.line is not none and place.path == group_path(statements, line)
+        }
+      }
+    }
+}
+
 // The file has the statements' routes and steps, and no others, each in the groups around it.
 pub spec fn is_as_written(file: Source, statements: [Statement]) -> Bool {
   is_balanced(statements, statements.size)
     and keeps_all(statements, statements.size, file.routes, file.steps)
     and keeps_checks(statements, file.routes, file.groups)
+    and has_group_paths(statements, statements.size, file.group_tree.places)
     and (every step in file.steps { is_written_step(statements, step) })
     and every route in file.routes {
       is_written_route(statements, route)

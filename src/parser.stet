@@ -1,10 +1,11 @@
 // Puts a routes file's statements together, by working out which groups each one is inside.
 part proofs/parser
 
-import ./group_tree { GroupTree }
+import ./group_tree { GroupTree, Place }
 import ./nesting {
-  covers, depth, has_its_checks, is_as_written, is_balanced, is_written_route, is_written_step,
-  keeps_all, keeps_checks, lists, lists_parameters, prefix_for, sees_its_steps,
+  covers, depth, group_path, has_group_paths, has_its_checks, is_as_written, is_balanced,
+  is_written_route, is_written_step, keeps_all, keeps_checks, lists, lists_parameters, prefix_for,
+  sees_its_steps,
 }
 import ./source { Check, Group, Parameter, Problem, Route, Source, Step }
 import ./statement { Part, RouteLine, Statement, StepLine }
@@ -42,6 +43,8 @@ fn nest(statements: [Statement]) -> Source {
     invariant keeps_all(statements, index, routes, steps)
     invariant are_routes_placed(statements, routes) and are_steps_placed(statements, steps)
     invariant are_checks_placed(statements, index, groups)
+    invariant has_group_paths(statements, index, paths.places)
+    invariant are_places_kept(statements, open, paths.places)
 
     proof spells_prefix(statements, index, open)
     line = index + 1
@@ -51,7 +54,7 @@ fn nest(statements: [Statement]) -> Source {
       :malformed(message) => fail Problem { line, message }
       :open_group(prefix) => {
         outer = open[open.size - 1]
-        is_complete = completes_path(outer, prefix, line)
+        is_complete = completes_path(outer.is_complete, prefix, line)
         place = paths.add(outer.place, prefix.map(part => part.segment), line)
         open.push(OpenGroup { id: groups.size, prefix, line, place, is_complete })
         groups.push(Group {})
@@ -86,10 +89,13 @@ fn nest(statements: [Statement]) -> Source {
   Source { groups, group_tree: paths, steps, routes }
 }
 
-// Whether the whole path ends in a path parameter, once these parts are added to the group's. Fails
-// if a part follows one.
-fn completes_path(group: OpenGroup, parts: [Part], line: Int) -> Bool {
-  var is_complete = group.is_complete
+// Whether a path ends in a path parameter once these parts are added. Fails if a part follows one.
+fn completes_path(was_complete: Bool, parts: [Part], line: Int) -> Bool {
+  claim if succeeds {
+    every at in 1..parts.size { parts[at - 1].segment is not :parameter(:path) }
+  }
+
+  var is_complete = was_complete
   for part in parts {
     if is_complete {
       message = "{part.written} can't follow a path parameter, which takes the rest of the path"
@@ -103,8 +109,8 @@ fn completes_path(group: OpenGroup, parts: [Part], line: Int) -> Bool {
 }
 
 fn place_route(written: RouteLine, open: [OpenGroup], line: Int) -> Route {
-  _ = completes_path(open[open.size - 1], written.parts, line)
   parts = open.flat_map(group => group.prefix) + written.parts
+  _ = completes_path(false, parts, line)
   Route {
     method: written.method,
     path: "/" + parts.map(part => part.written).join("/"),

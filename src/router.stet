@@ -140,7 +140,7 @@ pub fn Router.dispatch(self, method: Str, path: [Text]) -> Outcome {
       and not is_kept(path, @pattern(id), @group_tree)
   }
 
-  // These four state the harm without `matches` or `beats`, in case either has a slip. No other
+  // These five state the harm without `matches` or `beats`, in case either has a slip. No other
   // route can take a request that a route spells out in full.
   claim every at, route in @routes {
     if route.method == method and is_spelled_out(path, route.pattern) { result == :found(at) }
@@ -172,6 +172,20 @@ pub fn Router.dispatch(self, method: Str, path: [Text]) -> Outcome {
       every i, segment in @routes[at].pattern {
         if segment is :parameter(_) and (i + 1 < @routes[at].pattern.size or i + 1 == path.size) {
           other.pattern != @routes[at].pattern.with_item_at(i, :literal(path[i]))
+        }
+      }
+    }
+  }
+
+  // At or under a group's path, no path parameter takes one of that path's literals.
+  claim if result is :found(at) {
+    every group in @group_tree.places {
+      if group.line is not none and group_tree.starts_with(path, group.path) {
+        every i, segment in group.path {
+          if segment is :literal(_) {
+            @routes[at].pattern.last() is not some(:parameter(:path))
+              or i < @routes[at].pattern.size - 1
+          }
         }
       }
     }

@@ -165,13 +165,40 @@ pub fn Tree.candidates(self, query: [Segment]) -> List<Size> {
   }
 
   ids = reached.flat_map(at => @nodes[at].ends)
-  if is_open(query) { ids + @ends_below(reached) } else { ids }
+  if is_open(query) { ids + @ends_below(reached, query.size) } else { ids }
 }
 
-// The ids of the patterns that pass through one of these nodes, and go on.
-fn Tree.ends_below(self, starts: [Size]) -> List<Size> {
+// The ids of the patterns that go on past one of these nodes, which are all at one depth.
+fn Tree.ends_below(self, starts: [Size], start_depth: Size) -> List<Size> {
+  claim every id, pattern in @patterns {
+    if start_depth < pattern.size
+        and any at in starts { node_at(@nodes, pattern, start_depth) == at } {
+      any found in result { found == id }
+    }
+  }
+
   var reached = copy starts, ids = List<Size>()
+  spec var depth: Int = start_depth
   while not reached.is_empty() {
+    invariant depth >= start_depth
+    invariant every id, pattern in @patterns {
+      if start_depth < pattern.size
+          and any at in starts { node_at(@nodes, pattern, start_depth) == at } {
+        if depth < pattern.size {
+          any at in reached { node_at(@nodes, pattern, depth) == at }
+        } else {
+          any found in ids { found == id }
+        }
+      }
+    }
+
+    prove every pattern in @patterns {
+      if depth < pattern.size { node_at(@nodes, pattern, depth + 1) is not none }
+    } by {
+      passes_through(@nodes, pattern, depth + 1, pattern.size)
+    }
+
+    spec depth += 1
     reached = reached.flat_map(at => @nodes[at].branches(:parameter(:path)))
     ids.extend(reached.flat_map(at => @nodes[at].ends))
   }
@@ -180,7 +207,7 @@ fn Tree.ends_below(self, starts: [Size]) -> List<Size> {
 }
 
 // The children that a segment can lead to.
-fn Node.branches(self, segment: Segment) -> List<Size> {
+inline fn Node.branches(self, segment: Segment) -> List<Size> {
   claim every other: Segment {
     if other is :parameter(_) or segment is :parameter(_) or other == segment {
       @child(other) is none or any child in result { @child(other) == child }

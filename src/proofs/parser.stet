@@ -171,6 +171,12 @@ spec fn are_prefixes_kept(statements: [Statement], count: Int, open: [OpenGroup]
   }
 }
 
+spec fn are_places_kept(statements: [Statement], open: [OpenGroup], places: [Place]) -> Bool {
+  every group in open {
+    group.place < places.size and places[group.place].path == group_path(statements, group.line)
+  }
+}
+
 // The groups that are open at `from` stay open as far as `to`.
 proof fn prefix_stays(statements: [Statement], count: Int, from: Int, to: Int) {
   require 0 <= count <= from <= to <= statements.size, covers(statements, from, to)
