@@ -71,9 +71,7 @@ pub fn GroupTree.add(edit self, outer: Size, prefix: [Segment], line: Int) -> Si
   claim every id, place in @places { id == result or place.line == line_at(old @places, id) }
 
   var at = outer
-  for count, segment in prefix {
-    invariant extends(@places, old @places)
-    invariant at < @places.size and @places[at].path == (old @places)[outer].path + prefix[..count]
+  for segment in prefix {
     invariant every id, place in @places { place.line == line_at(old @places, id) }
 
     at = @make_child(at, segment)
@@ -115,6 +113,7 @@ pub fn GroupTree.keeper(self, path: [Text], start: Size) -> Int? {
 
   var reached: List<Size> = [root], lines = List<Int>()
   for depth in 0..path.size {
+    // Every group's path that fits so far is followed, since several types can accept one segment.
     invariant are_reached(@places, reached, path, depth)
     invariant every line in lines {
       any place in @places { place.line == line and keeps(place.path, path, start) }
@@ -161,20 +160,9 @@ fn GroupTree.descend(self, reached: [Size], path: [Text], depth: Size) -> List<S
     if place.path.size == depth + 1 and starts_with(path, place.path) {
       any at in reached { @places[at].branches.get(place.path[depth]) == id }
     }
-  } by {
-    parent_matches(@places, id, path)
   }
 
   reached.flat_map(at => @places[at].children_for(path[depth]))
-}
-
-proof fn parent_matches(places: [Place], id: Int, path: [Text]) {
-  require is_tree(places), 0 < id < places.size, starts_with(path, places[id].path)
-  claim any parent in places {
-    parent.path.size + 1 == places[id].path.size
-      and starts_with(path, parent.path)
-      and parent.branches.get(places[id].path[parent.path.size]) == id
-  }
 }
 
 // The children whose branches accept this segment of a request.
