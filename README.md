@@ -41,7 +41,7 @@ a wrong command line or unreadable input, and 3 if output was lost.
   that run for every route in its group, above or below it. At the top, it covers the whole file.
   A `check` line with no route to cover, at any depth, is an error. An empty group is fine.
 - **Parameters** fill a whole segment: `{id:int}` (64 bits, with no `+` or leading zeros),
-  `{key:uuid}` (lower-case) or `{name:text}` (anything but empty).
+  `{key:uuid}` (lower-case) or `{name:text}` (anything but empty). `{file:path}` takes the rest.
   A request gets 400 if a decoded segment, cut at its slashes, has a `.` or `..` piece. But **a text
   value still isn't a safe file name.** `%2Fetc%2Fpasswd` arrives as `/etc/passwd`, and backslashes
   and control characters pass too.
@@ -69,6 +69,44 @@ parameter. If you mean a step there to get it too, rename the parameter, and let
 This has a limit: **a step may still take a parameter that no step provides,** and that may be a
 slip too. Delete `sign_in`, or misspell what it provides, and a check gets `user` from the URL.
 
+### A static folder and a fallback page
+
+    GET /static/{file:path} -> asset      needs file
+    GET /{page:path}        -> front_end
+    GET /                   -> front_end
+
+    group /api {
+      GET /projects/{id:int} -> show_project  needs id
+    }
+
+A `path` parameter takes one segment or more, to the end of the request's path. Each has to be
+non-empty, and hold no slash once it's decoded. The value is those segments, joined by `/`, so
+`/static/js/vendor/app.js` gives `asset` the text `js/vendor/app.js`. That route doesn't match
+`/static`, `/static/js/` or `/static/js%2Fapp.js`. Nothing may follow a path parameter. A group's
+path may end in one, and its routes are then written `/`.
+
+- **Who wins.** Literals decide first. Between routes with their literals in the same places, one
+  without a path parameter wins, or else the one whose path parameter starts later. Any others that
+  share a request tie, such as `/static/{file:path}` and `/{lang:text}/about`, until a single third
+  route covers all that they share and beats both.
+- **A group keeps its paths.** If a request is at or under a group's whole path, and the winner's
+  path parameter would take one of that path's literals, it gets 404 whatever its method. Nothing
+  runs, and no other route is tried. Any group counts, even an empty one. To serve such paths, write
+  a route with a path parameter inside the group.
+
+So the fallback page doesn't answer a mistyped call:
+
+    GET /api/projects/seven -> 404 unknown path
+      stops    /{page:path}            line 2: the group on line 5 keeps this path
+      misses   /api/projects/{id:int}  line 6: "seven" isn't an int
+
+There are two limits:
+- **A path value can still hold backslashes and control characters.** It never starts with a slash,
+  and has no empty, `.` or `..` piece, but `..%5Csecret` arrives as `..\secret`.
+- **A group doesn't keep a path that misses its types.** `group /files/by_id/{id:int}` keeps
+  `/files/by_id/7/a` from `/files/{name:path}`, but not `/files/by_id/seven/a` or
+  `/files/by_id/07/a`. To keep those too, put it inside a `group /files/by_id`.
+
 ## The printed code
 
 It needs only Python 3.8 or later. Call `dispatch(app, method, target, request)`, where `target` is
@@ -94,10 +132,16 @@ These hold for any file that's accepted:
   written inside, and then its own. It gets the checks, and can use the steps, of just those groups.
 - **Matching.** A request only reaches a route that has its method and matches its whole path.
 - **Ranking.** Against any matching route whose path differs, that route has a literal wherever the
-  other does, and at least one more. A route that wins the path and has the method always gets the
-  request, so no tie or duplicate is accepted.
-- **404 and 405.** A path is unknown exactly when no route matches it. A 405 is about the winning
-  path, which has no route for the method, and the methods that it allows are exactly that path's.
+  other does. It also has one more, or else leaves less to a path parameter. A route that wins the
+  path and has the method gets the request unless a group keeps the path, so no tie or duplicate is
+  accepted.
+- **Path parameters.** Nothing follows one in a route. No segment that one takes is empty or has a
+  slash, and their joined value, cut at its slashes, is exactly those segments.
+- **Kept paths.** At or under the whole path of any group that's written, no path parameter takes
+  one of that path's literals. A request is only kept if the winning route's would.
+- **404 and 405.** A path is unknown exactly when no route matches it, or a group keeps it. A 405 is
+  about the winning path, which has no route for the method, and the methods that it allows are
+  exactly that path's.
 - **Steps.** No step runs twice, outside its group, or unless a check or the handler depends on it.
   Each need of a step or a handler has exactly one origin: a parameter, or an earlier step.
   No step is given a parameter under a name that any step in the file provides.
@@ -109,15 +153,18 @@ These hold for any file that's accepted:
 These are only tested:
 - Reading the words of one line, and rejecting unseen characters. Splitting and decoding a path,
   refusing its `.` and `..` pieces, and what counts as an int or a uuid.
-- Three short definitions that the claims share with the code: `matches`, `beats` and
-  `has_parameter`. Other claims about matching and ranking don't rely on them, but say less.
+- The short definitions that the claims share with the code: `matches`, `beats`, their helpers and
+  `has_parameter`. Other claims about matching and ranking don't rely on them, but say less, and
+  nothing about which of two routes with the same literals wins.
+- That a group with no routes is rejected for a segment after a path parameter.
 - That a file is only rejected for good reason, against simple models. A compiler that rejected
   every file would satisfy the proofs.
 - That one group's checks rank in the order that they're written, and that needs are met in theirs.
-- All that's printed, so **nothing is proved of the Python itself.** On 600 random apps, its calls
-  and their arguments are compared with a model, and its answers and steps with the trace. Cases by
-  hand cover odd methods and targets, Python's own names, and a path of 50,000 segments. It's run on
-  the Python at hand, and only its syntax is checked against 3.8's.
+- All that's printed, so **nothing is proved of the Python itself.** On 950 random apps, its calls
+  and their arguments are compared with a model, and its answers and steps with the trace. 350 of
+  them draw path parameters, and their traces' rows about routes are compared with a model too.
+  Cases by hand cover odd methods and targets, Python's own names, and a path of 50,000 segments.
+  It's run on the Python at hand, and only its syntax is checked against 3.8's.
 - That the commands finish without a panic. 100,000 routes take about a second, unless thousands of
   literals stand where thousands of other routes have a parameter. The search for ties is then
   quadratic: 5,000 pages at both `/page` and `/{lang:text}/page` take 0.3 s, and 50,000 take 30 s.
