@@ -66,7 +66,7 @@ fn find_earlier_tie(tree: Tree, id: Size) -> Size? {
 fn is_tie(tree: Tree, a: [Segment], b: [Segment]) -> Bool {
   claim result or is_settled(tree.patterns, a, b)
 
-  if not overlaps(a, b) or beats(a, b) or beats(b, a) { return false }
+  if beats(a, b) or beats(b, a) or not overlaps(a, b) { return false }
   not tree.candidates(intersection(a, b)).any(third => settles(tree.patterns[third], a, b))
 }
 
