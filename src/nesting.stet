@@ -1,7 +1,7 @@
 // What it means for a line to be written inside a group. This is only for claims. It's told by
 // counting braces, and shares nothing with the parser's stack of open groups. Lines count from 1.
 import ./group_tree { Place }
-import ./pattern { Segment }
+import ./pattern { Segment, is_open }
 import ./source { Check, Group, Parameter, Route, Source, Step }
 import ./statement { Part, Statement }
 
@@ -163,7 +163,9 @@ pub spec fn is_as_written(file: Source, statements: [Statement]) -> Bool {
   is_balanced(statements, statements.size)
     and keeps_all(statements, statements.size, file.routes, file.steps)
     and keeps_checks(statements, file.routes, file.groups)
-    and has_group_paths(statements, statements.size, file.group_tree.places)
+    and (if file.routes.any(route => is_open(route.pattern)) {
+      has_group_paths(statements, statements.size, file.group_tree.places)
+    })
     and (every step in file.steps { is_written_step(statements, step) })
     and every route in file.routes {
       is_written_route(statements, route)

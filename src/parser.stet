@@ -7,6 +7,7 @@ import ./nesting {
   is_written_route, is_written_step, keeps_all, keeps_checks, lists, lists_parameters, prefix_for,
   sees_its_steps,
 }
+import ./pattern { is_open }
 import ./source { Check, Group, Parameter, Problem, Route, Source, Step }
 import ./statement { Part, RouteLine, Statement, StepLine }
 
@@ -30,6 +31,9 @@ fn nest(statements: [Statement]) -> Source {
 
   var groups: List<Group> = [Group {}], steps = List<Step>(), routes = List<Route>()
   var open: List<OpenGroup> = [OpenGroup { id: 0, prefix: [], line: 0 }]
+
+  // Only a path parameter ever asks for the groups' paths, so other files don't pay for them.
+  needs_paths = statements.any(written => written.has_path_parameter())
   var paths = GroupTree.new()
   for index, written in statements {
     // The stack holds the groups around this line, and spells out their paths.
@@ -43,8 +47,10 @@ fn nest(statements: [Statement]) -> Source {
     invariant keeps_all(statements, index, routes, steps)
     invariant are_routes_placed(statements, routes) and are_steps_placed(statements, steps)
     invariant are_checks_placed(statements, index, groups)
-    invariant has_group_paths(statements, index, paths.places)
-    invariant are_places_kept(statements, open, paths.places)
+    invariant if needs_paths {
+      has_group_paths(statements, index, paths.places)
+        and are_places_kept(statements, open, paths.places)
+    }
 
     proof spells_prefix(statements, index, open)
     line = index + 1
@@ -55,7 +61,14 @@ fn nest(statements: [Statement]) -> Source {
       :open_group(prefix) => {
         outer = open[open.size - 1]
         is_complete = completes_path(outer.is_complete, prefix, line)
-        place = paths.add(outer.place, prefix.map(part => part.segment), line)
+        place = if needs_paths {
+          paths.add(outer.place, prefix.map(part => part.segment), line)
+        } else {
+          group_tree.root
+        }
+
+        // The outer group's whole path, and then this one's own, is what the braces say.
+        prove if needs_paths { paths.places[place].path == group_path(statements, line) }
         open.push(OpenGroup { id: groups.size, prefix, line, place, is_complete })
         groups.push(Group {})
       }
@@ -83,6 +96,12 @@ fn nest(statements: [Statement]) -> Source {
   } by {
     steps_are_seen(statements, route, steps)
     checks_are_had(statements, route, groups)
+  }
+
+  prove every route in routes {
+    if is_open(route.pattern) { needs_paths }
+  } by {
+    prefix_is_written(statements, route.line, route.line)
   }
 
   proof checks_are_kept(statements, routes, groups)

@@ -5,7 +5,7 @@ import ./pattern { Kind, Pattern }
 // Group 0 is the whole file.
 pub data Source {
   groups: List<Group>,
-  group_tree: GroupTree,
+  group_tree: GroupTree,  // Left empty if the file has no path parameter.
   steps: List<Step>,
   routes: List<Route>,
 }

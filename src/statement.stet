@@ -43,6 +43,14 @@ pub fn read_all(text: Str) -> List<Statement> {
   List.filled_by(lines.size, at => read_line(lines[at], at + 1) catch e { :malformed(e.message) })
 }
 
+pub fn Statement.has_path_parameter(self) -> Bool {
+  match self {
+    :open_group(parts) | :route(RouteLine { parts, .. }) =>
+      parts.any(part => part.segment is :parameter(:path))
+    else => false
+  }
+}
+
 fn read_line(written: Str, line: Int) -> Statement {
   (code, _) = written.cut('#')
   if code.char_list().first_where(c => c != '\t' and c.is_unsafe_to_print()) is some(control) {

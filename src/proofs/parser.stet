@@ -177,6 +177,16 @@ spec fn are_places_kept(statements: [Statement], open: [OpenGroup], places: [Pla
   }
 }
 
+proof fn prefix_is_written(statements: [Statement], count: Int, line: Int) {
+  claim (every part in prefix_for(statements, count, line) {
+    part.segment is not :parameter(:path)
+  }) or any written in statements { written.has_path_parameter() }
+
+  decreases max(count, 0)
+
+  if count > 0 { prefix_is_written(statements, count - 1, line) }
+}
+
 // The groups that are open at `from` stay open as far as `to`.
 proof fn prefix_stays(statements: [Statement], count: Int, from: Int, to: Int) {
   require 0 <= count <= from <= to <= statements.size, covers(statements, from, to)
