@@ -40,6 +40,7 @@ pub fn Matcher.new(take tree: Tree) -> Matcher {
 
   var ties = List<Tie>()
   for later in 0..tree.patterns.size {
+    // Until a tie is found, the patterns so far keep the claim on Matcher.
     invariant if ties.is_empty() {
       every id in 0..later { has_no_earlier_tie(tree.patterns, id) }
     }
