@@ -43,7 +43,8 @@ None.
   input, or a single argument, is split at its spaces. A request that isn't UTF-8 exits with 2.
 - A trace quotes a text or path value as Python would read it, escaping each unseen character.
 - A trace's `stops` row names the route that its `matches` row would have: the one with the
-  request's method, or else the first with that path.
+  request's method, or else the first with that path. If several groups keep the path, it names the
+  first in the file.
 - `beats` and `misses` rows go from the left of the path: a literal, then a parameter, then a path
   parameter. A `misses` row is about the first segment that its route refuses.
 - A segment after a path parameter is a syntax error, even in a group with no routes.
