@@ -1,7 +1,11 @@
 # Notes
 
 ## Open questions about the spec
-None.
+- Should one route be able to check a step with two words, such as `require_scope(billing:read)` in
+  its group and `require_scope(billing:write)` on its own line? The spec says that a step runs once,
+  and the ticket doesn't cover this. For now both run, as the two copies that they replace did, since
+  dropping either would skip a check. So `limit(10)` adds to an outer `limit(100)`, and doesn't
+  replace it. If "once" is meant whatever the word, such a file has to be rejected instead.
 
 ## Rules that must always hold
 1. A request only reaches a route that matches its whole path, with the right types, and its method.
@@ -11,6 +15,7 @@ None.
 3. I get 404 only if no route matches the path or a group keeps it, and 405 only if the winning path
    lacks the method.
 4. Every step that an endpoint requires runs once, after the steps it depends on. No other step runs.
+   A step that takes a word counts as a separate step for each word that it's checked with.
 5. A group's checks run before the handler of every route inside it, however deeply it's nested.
 6. The printed code does what the trace says it will.
 7. No step is given a parameter under a name that some step in my file provides.
@@ -19,6 +24,7 @@ None.
 10. A path value, cut at its slashes, is exactly the request's remaining segments. So it never
     starts with a slash, and has no empty piece.
 11. At or under a group's path, no path parameter takes one of that path's literal segments.
+12. A step gets its word exactly as I wrote it, whatever the request.
 
 ## Other rules
 - Crossed routes tie, such as `/users/{id:text}` and `/{team:text}/settings`, unless a third route
@@ -54,8 +60,12 @@ None.
 - A name is an ASCII letter followed by letters, digits and underscores. Steps' names are unique in
   the file, a handler can't be a step, and a route's whole path can't repeat a parameter's name.
 - A check covers the routes that are written inside its group, and not others with the same prefix.
-- A step's needs, and a check's name, are only verified for the routes that use them. So a cycle
-  among steps that never run only gets their warnings.
+- A step's needs, and a check's name and word, are only verified for the routes that use them. So a
+  cycle among steps that never run only gets their warnings.
+- Words are case-sensitive. If a route's checks repeat a step with the same word, it runs at the
+  first, and a trace gives that line. One line can list a step twice only with different words.
+- The label in a step's brackets is a name, and the brackets take no spaces, as a check's don't.
+- A step that takes a word and provides a value isn't a syntax error, so it hides no other error.
 - A line ends with LF or CR LF. Any other line break, or control character but a tab, is an error
   even in a comment, since it can hide a check.
 - Reading stops at the first syntax error. After that stage, errors are reported together, in the
