@@ -89,6 +89,11 @@ pub fn Catalog.step_for(self, check: Check, route: Route) -> Size {
     fail Problem { line: check.line, message }
   }
 
+  if @steps[id].takes_word {
+    message = "{@describe(id)} takes a word in brackets, but this check gives it none"
+    fail Problem { line: check.line, message }
+  }
+
   id
 }
 

@@ -89,7 +89,7 @@ fn compile(file: Source) -> Program {
 
   claim if succeeds { are_checks_used(file) }
 
-  var problems = idle_checks(file)
+  var problems = idle_checks(file) + providers_with_words(file.steps)
   plans: List<Plan>? = plan_all(file) catch e {
     problems.extend(e.problems)
     none
@@ -132,6 +132,19 @@ fn idle_checks(file: Source) -> List<Problem> {
     place = if id == 0 { "the file" } else { "its group" }
     message = "this check guards nothing, since there's no route in {place}"
     for check in group.checks { problems.push(Problem { line: check.line, message }) }
+  }
+
+  problems
+}
+
+// Only a check can give a step its word, so such a step can't be run to meet a need.
+fn providers_with_words(steps: [Step]) -> List<Problem> {
+  var problems = List<Problem>()
+  for step in steps {
+    if step.takes_word and not step.provides.is_empty() {
+      message = "{step.name} takes a word, so it can't provide anything"
+      problems.push(Problem { line: step.line, message })
+    }
   }
 
   problems

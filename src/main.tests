@@ -518,6 +518,34 @@ test "a fallback page doesn't answer a mistyped call" with scenarios {
   expect_traces(routes, stdout)
 }
 
+test "a check has to give a word to a step that takes one" with scenarios {
+  routes = """
+    step require_scope(scope)
+    group /billing \{
+      GET / -> invoices
+      check require_scope
+    }
+    """
+
+  stderr =
+    "app:4: error: require_scope (line 1) takes a word in brackets, but this check gives it none\n"
+  with_routes(routes, () => {
+    expect run_command("list app") == CommandResult { exit_code: 1, stderr }
+  })
+}
+
+test "a step that takes a word can't provide anything, used or not" with scenarios {
+  step = "step load_plan(tier) provides plan"
+  stderr = "app:2: error: load_plan takes a word, so it can't provide anything\n"
+  with_routes("GET / -> home{each("", " needs plan")}\n{step}\n", () => {
+    expect run_command("list app") == CommandResult { exit_code: 1, stderr }
+
+    write_file("app", "GET / -> a check typo\n{step}\nGET / -> b")
+    errors = run_command("list app").stderr
+    expect errors.lines().map(line => line.first_bytes(6)) == ["app:1:", "app:2:", "app:3:"]
+  })
+}
+
 const sample_routes: [u8] = embed "../examples/projects.routes"
 const sample_requests: [u8] = embed "../examples/projects.requests"
 

@@ -80,6 +80,7 @@ pub spec fn is_written_step(statements: [Statement], step: Step) -> Bool {
   0 < step.line <= statements.size
     and statements[step.line - 1] is :step(written)
     and step.name == written.name
+    and step.takes_word == written.takes_word
     and step.needs == written.needs
     and step.provides == written.provides
 }

@@ -80,8 +80,8 @@ fn nest(statements: [Statement]) -> Source {
         _ = open.pop()
       }
       :checks(checks) => groups[innermost].checks.extend(checks)
-      :step(StepLine { name, needs, provides }) => {
-        steps.push(Step { name, needs, provides, group: innermost, line })
+      :step(StepLine { name, takes_word, needs, provides }) => {
+        steps.push(Step { name, takes_word, needs, provides, group: innermost, line })
       }
       :route(route) => routes.push(place_route(route, open, line))
     }

@@ -21,8 +21,16 @@ test "a route takes its prefix from the groups around it" {
     == [`PUT /teams/{team:uuid}/caf%C3%A9/{id:int}`, `GET /teams/{team:uuid}`, "GET /"]
   expect file.groups.map(group => group.checks.map(check => check.step))
     == [[], [], ["member", "paid"]]
-  expect file.steps
-    == [Step { name: "load", needs: ["team", "user"], provides: ["a", "b"], group: 2, line: 3 }]
+  expect file.steps == [
+    Step {
+      name: "load",
+      takes_word: false,
+      needs: ["team", "user"],
+      provides: ["a", "b"],
+      group: 2,
+      line: 3,
+    },
+  ]
 
   save = file.routes[0]
   expect save.pattern == [:literal("teams"), :parameter(:uuid), :literal("café"), :parameter(:int)]
@@ -48,6 +56,16 @@ test "a malformed statement is reported with its line" {
   expect problem_in("step 2fa") == "1: expected the step's name, but found `2fa`"
   expect problem_in("step a needs b, b") == "1: b is listed twice"
   expect problem_in("GET /a\rb -> c") == "1: this line has a control character, U+000D"
+}
+
+test "a name in brackets says that a step takes a word" {
+  file = parse("step a(a) needs a\nstep b(needs)\nstep c")
+  expect file.steps.map(step => step.takes_word) == [true, true, false]
+  expect file.steps[0].needs == ["a"]
+
+  brackets = each("()", "( x)", "(x )", "(x, y)", "(1)", "(a:b)", "(x", "(x needs y")
+  expect problem_in("step a{brackets}") == "1: expected a name in brackets, but found `{brackets}`"
+  expect problem_in("step a (x)") == "1: expected the end of the line, but found `(x)`"
 }
 
 test "a check can't be lost in a comment that ends with a lone CR" {

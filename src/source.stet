@@ -17,6 +17,7 @@ pub data Check { step: Text, line: Int }
 
 pub data Step {
   name: Text,
+  takes_word: Bool,
   needs: List<Text>,
   provides: List<Text>,
   group: Size,  // Only the routes inside this group can use the step.

@@ -21,7 +21,7 @@ pub type Statement =
   | route(RouteLine)
   | malformed(message: Text)
 
-pub data StepLine { name: Text, needs: List<Text>, provides: List<Text> }
+pub data StepLine { name: Text, takes_word: Bool, needs: List<Text>, provides: List<Text> }
 
 pub data RouteLine {
   method: Text,
@@ -95,9 +95,10 @@ fn read_prefix(edit input: Scanner) -> List<Part> {
 
 fn read_step(edit input: Scanner) -> StepLine {
   name = read_name(edit input, "the step's name")
+  label = read_brackets(edit input, "a name", is_name)
   needs = read_values(edit input, "needs")
   provides = read_values(edit input, "provides")
-  StepLine { name, needs, provides }
+  StepLine { name, takes_word: label is not none, needs, provides }
 }
 
 fn read_route(method: Str, edit input: Scanner, line: Int) -> RouteLine {
@@ -169,6 +170,18 @@ fn read_name(edit input: Scanner, what: Str) -> Text {
   }
 
   name
+}
+
+// Reads what's in the brackets that come straight after a step's name, if there are any.
+fn read_brackets(edit input: Scanner, what: Str, is_valid: fn(Str) -> Bool) -> Text? {
+  if not input.eat("(") { return none }
+  inside = input.eat_until(')')
+  is_closed = input.eat(")")
+  if not is_closed or not is_valid(inside) {
+    fail expected("{what} in brackets", if is_closed { "({inside})" } else { "({inside}" })
+  }
+
+  inside
 }
 
 fn is_name(word: Str) -> Bool {
