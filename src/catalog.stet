@@ -78,6 +78,7 @@ pub fn Catalog.step_for(self, check: Check, route: Route) -> Size {
   claim if succeeds {
     result < @steps.size
       and @steps[result].name == check.step
+      and @steps[result].takes_word == (check.word is not none)
       and route.groups.has(@steps[result].group)
   }
 
@@ -89,9 +90,14 @@ pub fn Catalog.step_for(self, check: Check, route: Route) -> Size {
     fail Problem { line: check.line, message }
   }
 
-  if @steps[id].takes_word {
-    message = "{@describe(id)} takes a word in brackets, but this check gives it none"
-    fail Problem { line: check.line, message }
+  if @steps[id].takes_word != (check.word is not none) {
+    trouble = if check.word is none {
+      "takes a word in brackets, but this check gives it none"
+    } else {
+      "takes no word, but this check gives it one"
+    }
+
+    fail Problem { line: check.line, message: "{@describe(id)} {trouble}" }
   }
 
   id

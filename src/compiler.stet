@@ -177,7 +177,7 @@ fn plan_all(file: Source) -> List<Plan> {
 pub fn Program.warnings(self) -> List<Problem> {
   var is_used = List.filled(@steps.size, false), warnings = List<Problem>()
   for plan in @plans {
-    for id in plan { is_used[id] = true }
+    for call in plan { is_used[call.step] = true }
   }
 
   for id, step in @steps {

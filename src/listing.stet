@@ -5,7 +5,7 @@ import ./compiler { Program }
 pub fn list(program: Program) -> Text {
   var rows = List<List<Text>>()
   for at, route in program.router.routes {
-    calls = program.plans[at].map(id => program.steps[id].name) + [route.handler]
+    calls = program.plans[at].map(call => call.title(program.steps)) + [route.handler]
     rows.push([route.method, route.path, calls.join(" -> ")])
   }
 

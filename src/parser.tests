@@ -68,6 +68,27 @@ test "a name in brackets says that a step takes a word" {
   expect problem_in("step a (x)") == "1: expected the end of the line, but found `(x)`"
 }
 
+test "a check keeps its word as it's written" {
+  word = each("billing:read", "Reports.v2-export_all", "007", "-", "..", "check")
+  file = parse("check a({word}),b\nGET / -> h check a(x), a({word})  # note")
+  expect file.groups[0].checks == [Check { step: "a", word, line: 1 }, Check { step: "b", line: 1 }]
+  expect file.routes[0].checks.map(check => check.word) == ["x", word]
+}
+
+test "a malformed word is a syntax error" {
+  start = each("check", "GET / -> h check b,")
+  wanted = "1: expected a word (ASCII letters, digits, _ - . or :) in brackets"
+  for brackets in ["()", "( x)", "(x )", "(x\t)", "(x,y)", "(b/read)", "(é)", `("x")`, "(x", "("] {
+    expect problem_in("{start} a{brackets}") == "{wanted}, but found `{brackets}`"
+  }
+
+  expect problem_in("{start} a(x#y)") == "{wanted}, but found `(x`"
+  expect problem_in("{start} a (x)") == "1: expected the end of the line, but found `(x)`"
+  expect problem_in("{start} a(x)(y)") == "1: expected the end of the line, but found `(y)`"
+  expect problem_in("{start} a(x), a(y), a(x)") == "1: a(x) is listed twice"
+  expect problem_in("{start} a, a") == "1: a is listed twice"
+}
+
 test "a check can't be lost in a comment that ends with a lone CR" {
   expect problem_in("# admins only\rcheck admin\n") == "1: this line has a control character"
   expect parse("# admins only\r\ncheck admin\n").groups[0].checks.size == 1

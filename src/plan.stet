@@ -2,16 +2,22 @@
 part proofs/plan
 
 import ./catalog { Catalog, is_unambiguous, supplies }
-import ./source { Check, Group, Problem, Route, Step }
+import ./source { Check, Group, Problem, Route, Step, with_word }
 
-// The ids of the steps that run before a handler, in order.
-pub type Plan = List<Size>
+// A step's id, and the word that a check gives it. Each different word is a call of its own, or one
+// check would stand in for another.
+pub data Call { step: Size, word: Text? = none }
+
+// The calls that come before a handler, in order.
+pub type Plan = List<Call>
+
+pub fn Call.title(self, steps: [Step]) -> Text { with_word(steps[@step].name, @word) }
 
 // Whether the value is there, from its one origin, once the plan's first `count` steps have run.
-spec fn is_available(value: Str, route: Route, steps: [Step], plan: [Size], count: Int) -> Bool {
+spec fn is_available(value: Str, route: Route, steps: [Step], plan: [Call], count: Int) -> Bool {
   is_unambiguous(value, route, steps)
     and (route.has_parameter(value)
-      or any at, id in plan { at < count and supplies(steps, id, value, route) })
+      or any at, call in plan { at < count and supplies(steps, call.step, value, route) })
 }
 
 // A step, unlike a handler, can only take a parameter whose name no step provides.
@@ -19,31 +25,37 @@ spec fn suits_a_step(value: Str, route: Route, steps: [Step]) -> Bool {
   not route.has_parameter(value) or every step in steps { not step.provides.has(value) }
 }
 
-// No step runs outside its group, or twice, or before all that it needs has been provided.
-spec fn is_in_order(plan: [Size], route: Route, steps: [Step]) -> Bool {
-  every at, id in plan {
-    id < steps.size
-      and route.groups.has(steps[id].group)
-      and (every earlier in 0..at { plan[earlier] != id })
-      and every need in steps[id].needs {
+// No step runs outside its group, or twice with the same word or none, or before all that it needs
+// has been provided.
+spec fn is_in_order(plan: [Call], route: Route, steps: [Step]) -> Bool {
+  every at, call in plan {
+    call.step < steps.size
+      and route.groups.has(steps[call.step].group)
+      and (every earlier in 0..at { plan[earlier] != call })
+      and every need in steps[call.step].needs {
         is_available(need, route, steps, plan, at) and suits_a_step(need, route, steps)
       }
   }
 }
 
 // The URL can't stand in for a step: no step needs a parameter whose name any step provides.
-spec fn has_no_forged_value(plan: [Size], route: Route, steps: [Step]) -> Bool {
-  every id in plan {
+spec fn has_no_forged_value(plan: [Call], route: Route, steps: [Step]) -> Bool {
+  every call in plan {
     every parameter in route.parameters {
-      if id < steps.size and steps[id].needs.has(parameter.name) {
+      if call.step < steps.size and steps[call.step].needs.has(parameter.name) {
         every other in steps { not other.provides.has(parameter.name) }
       }
     }
   }
 }
 
-pub spec fn runs(check: Check, steps: [Step], plan: [Size]) -> Bool {
-  any id in plan { id < steps.size and steps[id].name == check.step }
+// Whether this is the call that the check asks for.
+pub spec fn answers(call: Call, check: Check, steps: [Step]) -> Bool {
+  call.step < steps.size and steps[call.step].name == check.step and call.word == check.word
+}
+
+pub spec fn runs(check: Check, steps: [Step], plan: [Call]) -> Bool {
+  any call in plan { answers(call, check, steps) }
 }
 
 // Steps that each need a value from the next.
@@ -69,14 +81,20 @@ spec fn leads_to(id: Int, goal: Int, route: Route, steps: [Step]) -> Bool {
   any chain: Chain { links(chain, goal, id, route, steps) }
 }
 
-spec fn is_for_check(id: Int, check: Check, route: Route, steps: [Step]) -> Bool {
-  any goal, step in steps { step.name == check.step and leads_to(id, goal, route, steps) }
+// A step that only runs for the goal's sake gets no word.
+spec fn serves(call: Call, goal: Int, route: Route, steps: [Step]) -> Bool {
+  call.word is none and leads_to(call.step, goal, route, steps)
 }
 
-spec fn is_for_handler(id: Int, route: Route, steps: [Step]) -> Bool {
+spec fn is_for_check(call: Call, check: Check, route: Route, steps: [Step]) -> Bool {
+  answers(call, check, steps)
+    or any goal, step in steps { step.name == check.step and serves(call, goal, route, steps) }
+}
+
+spec fn is_for_handler(call: Call, route: Route, steps: [Step]) -> Bool {
   any need in route.needs {
     any goal in 0..steps.size {
-      supplies(steps, goal, need, route) and leads_to(id, goal, route, steps)
+      supplies(steps, goal, need, route) and serves(call, goal, route, steps)
     }
   }
 }
@@ -86,40 +104,45 @@ pub spec fn all_checks(route: Route, groups: [Group]) -> [Check] {
   route.groups.flat_map(id => if id < groups.size { groups[id].checks } else { [] }) + route.checks
 }
 
-spec fn has_no_spare_step(plan: [Size], checks: [Check], route: Route, steps: [Step]) -> Bool {
-  every id in plan {
-    is_for_handler(id, route, steps)
-      or any check in checks { is_for_check(id, check, route, steps) }
+spec fn has_no_spare_step(plan: [Call], checks: [Check], route: Route, steps: [Step]) -> Bool {
+  every call in plan {
+    is_for_handler(call, route, steps)
+      or any check in checks { is_for_check(call, check, route, steps) }
   }
 }
 
-// Whether the step is required by one of the first `count` checks.
-spec fn is_for_checks(id: Int, checks: [Check], count: Int, route: Route, steps: [Step]) -> Bool {
-  any at, check in checks { at < count and is_for_check(id, check, route, steps) }
+// Whether the call is required by one of the first `count` checks.
+spec fn is_for_checks(
+  call: Call,
+  checks: [Check],
+  count: Int,
+  route: Route,
+  steps: [Step],
+) -> Bool {
+  any at, check in checks { at < count and is_for_check(call, check, route, steps) }
 }
 
 // The check of this rank runs, and before it only what it and the earlier checks require.
 spec fn runs_in_turn(
   rank: Int,
-  plan: [Size],
+  plan: [Call],
   checks: [Check],
   route: Route,
   steps: [Step],
 ) -> Bool {
-  0 <= rank < checks.size and any at, id in plan {
-    id < steps.size
-      and steps[id].name == checks[rank].step
+  0 <= rank < checks.size and any at, call in plan {
+    answers(call, checks[rank], steps)
       and every earlier in 0..at { is_for_checks(plan[earlier], checks, rank + 1, route, steps) }
   }
 }
 
-spec fn puts_checks_first(plan: [Size], checks: [Check], route: Route, steps: [Step]) -> Bool {
+spec fn puts_checks_first(plan: [Call], checks: [Check], route: Route, steps: [Step]) -> Bool {
   every rank in 0..checks.size { runs_in_turn(rank, plan, checks, route, steps) }
 }
 
 // The steps are in order and get no forged value, the handler gets all that it needs, no check is
 // left out or put off, and nothing else runs.
-pub spec fn prepares(plan: [Size], route: Route, groups: [Group], steps: [Step]) -> Bool {
+pub spec fn prepares(plan: [Call], route: Route, groups: [Group], steps: [Step]) -> Bool {
   is_in_order(plan, route, steps)
     and has_no_forged_value(plan, route, steps)
     and puts_checks_first(plan, all_checks(route, groups), route, steps)
@@ -152,30 +175,31 @@ pub fn plan_for(route: Route, groups: [Group], catalog: Catalog) -> Plan {
   done.keys()
 }
 
-fn schedule_checks(checks: [Check], route: Route, catalog: Catalog) -> Set<Size> {
+fn schedule_checks(checks: [Check], route: Route, catalog: Catalog) -> Set<Call> {
   spec steps = catalog.steps
   claim if succeeds {
     is_in_order(result.keys(), route, steps)
       and puts_checks_first(result.keys(), checks, route, steps)
       and (every check in checks { runs(check, steps, result.keys()) })
-      and every id in result {
-        any check in checks { is_for_check(id, check, route, steps) }
+      and every call in result {
+        any check in checks { is_for_check(call, check, route, steps) }
       }
   }
 
-  var done = Set<Size>()
+  var done = Set<Call>()
   for at, check in checks {
     invariant every seen in checks[..at] { runs(seen, steps, done.keys()) }
-    invariant every id in done { is_for_checks(id, checks, at, route, steps) }
+    invariant every call in done { is_for_checks(call, checks, at, route, steps) }
     invariant every rank in 0..at { runs_in_turn(rank, done.keys(), checks, route, steps) }
 
-    schedule(catalog.step_for(check, route), edit done, route, catalog)
+    goal = Call { step: catalog.step_for(check, route), word: check.word }
+    schedule(goal, edit done, route, catalog)
   }
 
   done
 }
 
-fn schedule_needs(edit done: Set<Size>, route: Route, catalog: Catalog) {
+fn schedule_needs(edit done: Set<Call>, route: Route, catalog: Catalog) {
   spec steps = catalog.steps
   proved require is_in_order(done.keys(), route, steps)
   claim if succeeds {
@@ -184,40 +208,40 @@ fn schedule_needs(edit done: Set<Size>, route: Route, catalog: Catalog) {
   }
 
   claim (old done).keys().is_prefix_of(done.keys())
-  claim every id in done { (old done).has(id) or is_for_handler(id, route, steps) }
+  claim every call in done { (old done).has(call) or is_for_handler(call, route, steps) }
 
   for need in route.needs {
     if catalog.origin(need, route, route.handler) is :step(id) {
-      schedule(id, edit done, route, catalog)
+      schedule(Call { step: id }, edit done, route, catalog)
     }
   }
 }
 
 // Adds the goal to `done`, whose order is the plan's, after any steps that it's still waiting for.
-fn schedule(goal: Size, edit done: Set<Size>, route: Route, catalog: Catalog) {
+fn schedule(goal: Call, edit done: Set<Call>, route: Route, catalog: Catalog) {
   proved require is_in_order(done.keys(), route, catalog.steps)
-  proved require goal < catalog.steps.size and route.groups.has(catalog.steps[goal].group)
+  proved require goal.step < catalog.steps.size and route.groups.has(catalog.steps[goal.step].group)
   claim if succeeds {
     is_in_order(done.keys(), route, catalog.steps) and done.has(goal)
   }
 
   claim (old done).keys().is_prefix_of(done.keys())
-  claim every id in done {
-    (old done).has(id) or leads_to(id, goal, route, catalog.steps)
+  claim every call in done {
+    (old done).has(call) or call == goal or serves(call, goal.step, route, catalog.steps)
   }
 
-  proof starts_chain(goal, route, catalog.steps)
+  proof starts_chain(goal.step, route, catalog.steps)
 
   // This is a stack, in which each step waits for the next. As a Set, it also shows up a cycle.
-  var waiting = Set.of([goal])
+  var waiting = Set.of([goal.step])
   while not done.has(goal) {
     invariant is_in_order(done.keys(), route, catalog.steps)
     invariant (old done).keys().is_prefix_of(done.keys())
-    invariant every id in done {
-      (old done).has(id) or leads_to(id, goal, route, catalog.steps)
+    invariant every call in done {
+      (old done).has(call) or call == goal or serves(call, goal.step, route, catalog.steps)
     }
 
-    invariant every id in waiting { leads_to(id, goal, route, catalog.steps) }
+    invariant every id in waiting { leads_to(id, goal.step, route, catalog.steps) }
     invariant every id in waiting {
       id < catalog.steps.size and route.groups.has(catalog.steps[id].group)
     }
@@ -225,17 +249,17 @@ fn schedule(goal: Size, edit done: Set<Size>, route: Route, catalog: Catalog) {
     top = waiting.key_at(waiting.size - 1)
     if first_unmet(catalog.steps[top], done, route, catalog) is some(provider) {
       if waiting.position(provider) is some(start) { fail cycle(waiting.keys()[start..], catalog) }
-      proof extends_chain(provider, top, goal, route, catalog.steps)
+      proof extends_chain(provider, top, goal.step, route, catalog.steps)
       waiting.add(provider)
     } else {
-      done.add(top)
+      done.add(if top == goal.step { goal } else { Call { step: top } })
       waiting.swap_remove(top)
     }
   }
 }
 
 // The first step that this one depends on and that isn't done yet.
-fn first_unmet(step: Step, done: Set<Size>, route: Route, catalog: Catalog) -> Size? {
+fn first_unmet(step: Step, done: Set<Call>, route: Route, catalog: Catalog) -> Size? {
   claim if succeeds and result is some(id) {
     any need in step.needs { supplies(catalog.steps, id, need, route) }
   }
@@ -248,7 +272,9 @@ fn first_unmet(step: Step, done: Set<Size>, route: Route, catalog: Catalog) -> S
   }
 
   for need in step.needs {
-    if catalog.origin_for_step(need, route, step) is :step(id) and not done.has(id) { return id }
+    if catalog.origin_for_step(need, route, step) is :step(id) and not done.has(Call { step: id }) {
+      return id
+    }
   }
 
   none

@@ -16,7 +16,7 @@ fn outcome(lines: [Str]) -> Text {
 
 fn step_names(file: source.Source) -> Text {
   plan = plan_for(file.routes[file.routes.size - 1], file.groups, Catalog.new(file.steps))
-  plan.map(id => file.steps[id].name).join(" ")
+  plan.map(call => call.title(file.steps)).join(" ")
 }
 
 test "a step that two others need runs once, and one that nothing needs doesn't run" {
@@ -56,6 +56,27 @@ test "an outer check waits for an inner one that it needs" {
     "check outer",
     "GET / -> show check inner",
   ]) == "inner outer"
+}
+
+test "a check with another word doesn't stand in for a group's, and the same word runs once" {
+  expect outcome([
+    "step sign_in provides user",
+    "step scope(name) needs user",
+    "step csrf",
+    "group [",
+    "GET / -> show check scope(read), csrf, scope(Read), scope(write)",
+    "check scope(write)",
+    "]",
+    "check scope(read)",
+  ]) == "sign_in scope(read) scope(write) csrf scope(Read)"
+}
+
+test "a check's word is verified even if its step has already run" {
+  steps: List<Str> = ["step a(x)", "step b", "check a(y), b"]
+  expect outcome(steps + ["GET / -> h check a"])
+    == "4: a (line 1) takes a word in brackets, but this check gives it none"
+  expect outcome(steps + ["GET / -> h check b(y)"])
+    == "4: b (line 2) takes no word, but this check gives it one"
 }
 
 test "each group can have its own provider of a value" {
@@ -153,11 +174,12 @@ test "just the required steps run, unless they have a cycle" (
 
   file = parser.parse(text)
   catalog = Catalog.new(file.steps)
-  plan = plan_for(file.routes[0], file.groups, catalog) catch _ {
+  calls = plan_for(file.routes[0], file.groups, catalog) catch _ {
     expect not can_run.has_all(required)
     return
   }
 
+  plan = calls.map(call => call.step)
   expect plan.sorted() == required.map(step => Size(step)).sorted()
   for (step, need) in edges {
     if plan.find(step) is some(at) { expect plan[..at].has(need) }

@@ -2,7 +2,7 @@
 import ./compiler { Program }
 import ./group_tree { GroupTree }
 import ./pattern { is_open }
-import ./plan { checks_on }
+import ./plan { Call, checks_on }
 import ./router { Router }
 import ./source { Check, Parameter, Route, Step }
 import ./tree
@@ -37,8 +37,13 @@ pub fn module_for(program: Program) -> Text {
 
   write_tree(edit code, program.router)
   for at, route in program.router.routes {
-    steps = program.plans[at].map(id => program.steps[id])
-    write_endpoint(edit code, route, steps, checks_on(route, program.groups))
+    write_endpoint(
+      edit code,
+      route,
+      program.plans[at],
+      program.steps,
+      checks_on(route, program.groups),
+    )
   }
 
   code
@@ -146,7 +151,7 @@ fn write_end(edit code: Text, router: Router, id: Size, indent: Str, is_in_gener
   code.add("{indent}    {verb} \{{entries.join(", ")}}\n")
 }
 
-fn write_endpoint(edit code: Text, route: Route, steps: [Step], checks: [Check]) {
+fn write_endpoint(edit code: Text, route: Route, calls: [Call], steps: [Step], checks: [Check]) {
   code.add("\n\ndef {endpoint_function(route)}(app, request, segments):\n")
   code.add("    # {route.title()}\n")
   for parameter in route.parameters {
@@ -154,8 +159,9 @@ fn write_endpoint(edit code: Text, route: Route, steps: [Step], checks: [Check])
   }
 
   checked = Set.of(checks.map(check => check.step))
-  for step in steps {
-    made = call(step.name, step.needs)
+  for Call { step: id, word } in calls {
+    step = steps[id]
+    made = call(step.name, word, step.needs)
     targets = step.provides.map(value => variable(value)).join(", ")
     code.add(match step.provides.size {
       0 => "    _expect_none({made})\n"
@@ -165,7 +171,7 @@ fn write_endpoint(edit code: Text, route: Route, steps: [Step], checks: [Check])
     })
   }
 
-  code.add("    return {call(route.handler, route.needs)}\n")
+  code.add("    return {call(route.handler, none, route.needs)}\n")
 }
 
 fn type_test(parameter: Parameter) -> Text {
@@ -187,8 +193,9 @@ fn converted(parameter: Parameter) -> Text {
   }
 }
 
-fn call(name: Str, needs: [Text]) -> Text {
-  arguments = needs.map(value => ", {variable(value)}").join("")
+fn call(name: Str, word: Text?, needs: [Text]) -> Text {
+  var arguments = if word is some(given) { ", {quoted(given)}" } else { "" }
+  for value in needs { arguments.add(", {variable(value)}") }
   "app.{function(name)}(request{arguments})"
 }
 

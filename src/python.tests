@@ -73,6 +73,19 @@ test "a path parameter is tried last, and then asks whether a group keeps the pa
     """
 }
 
+test "a word is passed as text, after the request and before the step's needs" {
+  code = module_for(compiler.compile_text("""
+    step limit(id) needs id
+    GET /\{id:int} -> show check limit(100), limit(id)
+    """))
+
+  expect code.trim_end().lines().last_items(3) == [
+    `    _expect_none(app.limit(request, "100", id))`,
+    `    _expect_none(app.limit(request, "id", id))`,
+    "    return app.show(request)",
+  ]
+}
+
 test "reserved names get an underscore, and stay distinct" {
   names: List<Str> = ["user", "user_", "class", "class_", "app", "app_"]
   expect names.map(variable) == ["user", "user_", "class_", "class__", "app_", "app__"]

@@ -12,8 +12,8 @@ pub data Source {
 
 pub data Group { checks: List<Check> = [] }
 
-// A demand that the step of this name runs before the handler.
-pub data Check { step: Text, line: Int }
+// A demand that the step of this name runs before the handler, with this word if it takes one.
+pub data Check { step: Text, word: Text? = none, line: Int }
 
 pub data Step {
   name: Text,
@@ -50,6 +50,11 @@ pub fn Parameter.value_in(self, path: [Text]) -> Text {
   }
 
   if @kind is :path { path[@position..].join("/") } else { path[@position] }
+}
+
+// A step's name as a check spells it.
+pub fn with_word(name: Str, word: Text?) -> Text {
+  if word is some(given) { "{name}({given})" } else { name }
 }
 
 pub fn Route.title(self) -> Text { "{@method} {@path}" }

@@ -2,10 +2,14 @@
 import scan { Scanner }
 import unicode
 import ./pattern { Kind, Segment }
-import ./source { Check }
+import ./source { Check, with_word }
 import ./target
 
 const name_bytes = ascii_set_where(c => c is 'a'..='z' | 'A'..='Z' | '0'..='9' | '_')
+
+const word_bytes =
+  ascii_set_where(c => c is 'a'..='z' | 'A'..='Z' | '0'..='9' | '_' | '-' | '.' | ':')
+
 const blanks = ascii_set(" \t")
 
 // These would be a parameter, a wildcard or a query in other routers, so as a literal they're
@@ -146,19 +150,22 @@ fn parse_part(written: Str) -> Part {
 }
 
 fn read_checks(edit input: Scanner, line: Int) -> List<Check> {
-  read_names(edit input, "a step's name").map(step => Check { step, line })
+  var checks = Set<Check>()
+  loop {
+    step = read_name(edit input, "a step's name")
+    word = read_brackets(edit input, "a word (ASCII letters, digits, _ - . or :)", is_word)
+    if not checks.add(Check { step, word, line }) { fail listed_twice(with_word(step, word)) }
+    if not input.eat_token(",") { return checks.into_list() }
+  }
 }
 
 // Reads a clause such as `needs a, b`, which may be left out.
 fn read_values(edit input: Scanner, keyword: Str) -> List<Text> {
-  if input.eat_keyword(keyword, name_bytes) { read_names(edit input, "a value's name") } else { [] }
-}
-
-fn read_names(edit input: Scanner, what: Str) -> List<Text> {
+  if not input.eat_keyword(keyword, name_bytes) { return [] }
   var names = Set<Text>()
   loop {
-    name = read_name(edit input, what)
-    if not names.add(name) { fail Mistake { message: "{name} is listed twice" } }
+    name = read_name(edit input, "a value's name")
+    if not names.add(name) { fail listed_twice(name) }
     if not input.eat_token(",") { return names.into_list() }
   }
 }
@@ -188,10 +195,16 @@ fn is_name(word: Str) -> Bool {
   word.get(0) is some(first) and first.is_letter() and word.bytes.all(c => name_bytes.has(c))
 }
 
+fn is_word(text: Str) -> Bool {
+  not text.is_empty() and text.bytes.all(c => word_bytes.has(c))
+}
+
 fn next_word(edit input: Scanner) -> Str {
   input.skip_while(blanks)
   input.eat_until_one_of(blanks)
 }
+
+fn listed_twice(item: Str) -> Mistake { Mistake { message: "{item} is listed twice" } }
 
 fn expected(what: Str, found: Str) -> Mistake {
   shown = if found.is_empty() { "nothing" } else { "`{found}`" }

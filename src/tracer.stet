@@ -5,7 +5,7 @@ import ./compiler { Program }
 import ./pattern { Segment, exactly, has_literals_of, segment_at }
 import ./plan { checks_on }
 import ./python
-import ./source { Route }
+import ./source { Route, with_word }
 import ./target
 
 pub data Request { method: Text, target: Text }
@@ -141,24 +141,29 @@ fn type_miss(pattern: [Segment], path: [Text]) -> Text? {
 // Each step, with the reason that it's in the plan.
 fn step_rows(program: Program, at: Size) -> List<Row> {
   route = program.router.routes[at]
-  steps = program.plans[at].map(id => program.steps[id])
+  calls = program.plans[at]
 
   var check_lines = Map<Text, Int>(), first_users = Map<Text, Text>()
-  for check in reverse checks_on(route, program.groups) { check_lines[check.step] = check.line }
+  for check in reverse checks_on(route, program.groups) {
+    check_lines[with_word(check.step, check.word)] = check.line
+  }
+
   for need in route.needs { first_users[need] = route.handler }
-  for step in reverse steps {
+  for call in reverse calls {
+    step = program.steps[call.step]
     for need in step.needs { first_users[need] = step.name }
   }
 
   var rows = List<Row>()
-  for step in steps {
+  for call in calls {
+    title = call.title(program.steps)
     var reasons = List<Text>()
-    if check_lines.get(step.name) is some(line) { reasons.push("checked on line {line}") }
-    for value in step.provides {
+    if check_lines.get(title) is some(line) { reasons.push("checked on line {line}") }
+    for value in program.steps[call.step].provides {
       if first_users.get(value) is some(user) { reasons.push("provides {value} for {user}") }
     }
 
-    rows.push(["step", step.name, reasons.join(", ")])
+    rows.push(["step", title, reasons.join(", ")])
   }
 
   rows

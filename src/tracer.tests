@@ -20,6 +20,17 @@ test "a trace says why each step runs" {
     """
 }
 
+test "each word has its own row, with the first check that gives it" {
+  program = compiler.compile_text("step a(x)\ncheck a(read)\nGET / -> h check a(write), a(read)")
+  expect explain(program, Request { method: "GET", target: "/" }).trim_end() == """
+    GET / -> h
+      matches  /  line 3
+      step     a(read)   checked on line 2
+      step     a(write)  checked on line 3
+      handler  h
+    """
+}
+
 test "an unsupported method shows the path that won, and the one that lost" {
   expect traced("DELETE", "/api/users/me") == """
     DELETE /api/users/me -> 405 unsupported method (allowed: GET)
