@@ -71,8 +71,9 @@ test "a name in brackets says that a step takes a word" {
 test "a check keeps its word as it's written" {
   word = each("billing:read", "Reports.v2-export_all", "007", "-", "..", "check")
   file = parse("check a({word}),b\nGET / -> h check a(x), a({word})  # note")
-  expect file.groups[0].checks == [Check { step: "a", word, line: 1 }, Check { step: "b", line: 1 }]
-  expect file.routes[0].checks.map(check => check.word) == ["x", word]
+  checks = file.groups[0].checks + file.routes[0].checks
+  expect checks.map(check => check.step) == ["a", "b", "a", "a"]
+  expect checks.map(check => check.word?.value) == [word, none, "x", word]
 }
 
 test "a malformed word is a syntax error" {

@@ -2,11 +2,11 @@
 part proofs/plan
 
 import ./catalog { Catalog, is_unambiguous, supplies }
-import ./source { Check, Group, Problem, Route, Step, with_word }
+import ./source { Check, Group, Problem, Route, Step, Word, with_word }
 
 // A step's id, and the word that a check gives it. Each different word is a call of its own, or one
 // check would stand in for another.
-pub data Call { step: Size, word: Text? = none }
+pub data Call { step: Size, word: Word? = none }
 
 // The calls that come before a handler, in order.
 pub type Plan = List<Call>
@@ -172,7 +172,7 @@ pub fn plan_for(route: Route, groups: [Group], catalog: Catalog) -> Plan {
 
   var done = schedule_checks(checks_on(route, groups), route, catalog)
   schedule_needs(edit done, route, catalog)
-  done.keys()
+  done.into_list()
 }
 
 fn schedule_checks(checks: [Check], route: Route, catalog: Catalog) -> Set<Call> {
@@ -230,11 +230,12 @@ fn schedule(goal: Call, edit done: Set<Call>, route: Route, catalog: Catalog) {
     (old done).has(call) or call == goal or serves(call, goal.step, route, catalog.steps)
   }
 
+  if done.has(goal) { return }
   proof starts_chain(goal.step, route, catalog.steps)
 
   // This is a stack, in which each step waits for the next. As a Set, it also shows up a cycle.
   var waiting = Set.of([goal.step])
-  while not done.has(goal) {
+  loop {
     invariant is_in_order(done.keys(), route, catalog.steps)
     invariant (old done).keys().is_prefix_of(done.keys())
     invariant every call in done {
@@ -251,8 +252,11 @@ fn schedule(goal: Call, edit done: Set<Call>, route: Route, catalog: Catalog) {
       if waiting.position(provider) is some(start) { fail cycle(waiting.keys()[start..], catalog) }
       proof extends_chain(provider, top, goal.step, route, catalog.steps)
       waiting.add(provider)
+    } else if top == goal.step {
+      done.add(goal)
+      return
     } else {
-      done.add(if top == goal.step { goal } else { Call { step: top } })
+      done.add(Call { step: top })
       waiting.swap_remove(top)
     }
   }

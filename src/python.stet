@@ -4,7 +4,7 @@ import ./group_tree { GroupTree }
 import ./pattern { is_open }
 import ./plan { Call, checks_on }
 import ./router { Router }
-import ./source { Check, Parameter, Route, Step }
+import ./source { Check, Parameter, Route, Step, Word }
 import ./tree
 
 // The part that's the same for every routes file.
@@ -193,8 +193,8 @@ fn converted(parameter: Parameter) -> Text {
   }
 }
 
-fn call(name: Str, word: Text?, needs: [Text]) -> Text {
-  var arguments = if word is some(given) { ", {quoted(given)}" } else { "" }
+fn call(name: Str, word: Word?, needs: [Text]) -> Text {
+  var arguments = if word is some(given) { ", {quoted(given.value)}" } else { "" }
   for value in needs { arguments.add(", {variable(value)}") }
   "app.{function(name)}(request{arguments})"
 }

@@ -12,8 +12,11 @@ pub data Source {
 
 pub data Group { checks: List<Check> = [] }
 
+// What a check gives its step. It's shared, since each route under the check has it in its plan.
+pub type Word = Frozen<Text>
+
 // A demand that the step of this name runs before the handler, with this word if it takes one.
-pub data Check { step: Text, word: Text? = none, line: Int }
+pub data Check { step: Text, word: Word? = none, line: Int }
 
 pub data Step {
   name: Text,
@@ -53,8 +56,8 @@ pub fn Parameter.value_in(self, path: [Text]) -> Text {
 }
 
 // A step's name as a check spells it.
-pub fn with_word(name: Str, word: Text?) -> Text {
-  if word is some(given) { "{name}({given})" } else { name }
+pub fn with_word(name: Str, word: Word?) -> Text {
+  if word is some(given) { "{name}({given.value})" } else { name }
 }
 
 pub fn Route.title(self) -> Text { "{@method} {@path}" }

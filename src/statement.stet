@@ -154,6 +154,7 @@ fn read_checks(edit input: Scanner, line: Int) -> List<Check> {
   loop {
     step = read_name(edit input, "a step's name")
     word = read_brackets(edit input, "a word (ASCII letters, digits, _ - . or :)", is_word)
+      .map(text => Frozen.of(text))
     if not checks.add(Check { step, word, line }) { fail listed_twice(with_word(step, word)) }
     if not input.eat_token(",") { return checks.into_list() }
   }
