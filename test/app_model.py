@@ -2,13 +2,14 @@
 
 This is a slow, plain model. It works from what it drew, and never from what routec prints.
 """
-from dataclasses import dataclass
+from dataclasses import dataclass, replace
 from string import hexdigits
 from uuid import UUID
 
 METHODS = ["GET", "PUT", "GET", "PUT", "HEAD", "DELETE"]
 SEGMENTS = ["a", "b", "1", "a", "b", "{@:int}", "{@:uuid}", "{@:text}", "{@:text}"]
 VALUE_NAMES = [f"v{n}" for n in range(12)]
+WORDS = ["a:read", "a:Read", "a:read", "v0", "p0", "007", "-1.5", "None", "request"]
 TYPES = {"int": int, "uuid": UUID, "text": str, "path": str}
 
 
@@ -29,6 +30,11 @@ class Step:
     needs: list
     provides: list
     group: Group
+    takes_word: bool = False
+    word: "str | None" = None  # Only in a plan, which has a copy of the step for each word.
+
+    def title(self):
+        return f"{self.name}({self.word})" if self.word else self.name
 
 
 @dataclass(eq=False)
@@ -40,6 +46,10 @@ class Route:
     parts: list
     group: Group
     line: int
+    word = None
+
+    def title(self):
+        return self.name
 
     def path(self):
         return "/" + "/".join(self.parts)
@@ -153,7 +163,8 @@ def clause(keyword, names):
 class App:
     """A random routes file. Most of its names are in reach where they're used, but not all."""
 
-    def __init__(self, rng, rest_chance=0):
+    def __init__(self, rng, rest_chance=0, word_chance=0):
+        self.word_chance = word_chance  # How often a step takes a word.
         self.rest_chance, self.groups = rest_chance, []  # How often a path parameter ends a path.
         self.rng, self.lines, self.steps, self.routes = rng, [], [], []
         self.check_lines = {}  # The group that holds each one, by its number.
@@ -185,7 +196,16 @@ class App:
 
     def some_checks(self, group):
         names = [step.name for step in self.visible(group)]
-        return self.some(names, [f"s{n}" for n in range(len(self.steps) + 2)])
+        drawn = self.some(names, [f"s{n}" for n in range(len(self.steps) + 2)])
+        return [check for name in drawn for check in self.with_words(name)]
+
+    def with_words(self, name):
+        """The checks on one line for this step. A few give it a word wrongly, or leave one out."""
+        takes_word = any(step.takes_word for step in self.steps if step.name == name)
+        if not self.word_chance or takes_word == (self.rng.random() < 0.03):
+            return [name]
+        words = self.rng.sample(WORDS, self.rng.choice([1, 1, 2]))
+        return [f"{name}({word})" for word in dict.fromkeys(words)]
 
     def draw_path(self, group, size):
         start = len(group.parts)
@@ -202,6 +222,9 @@ class App:
         free = [value for value in VALUE_NAMES if value not in taken]
         needs, provides = self.some_needs(group, group.parts), self.some(free, taken + ["p0"])
         name = f"s{len(self.steps)}"
+        if self.word_chance and self.rng.random() < self.word_chance:
+            self.steps.append(Step(name, needs, [], group, takes_word=True))
+            return f"step {name}({self.rng.choice(['v0', 'p0', name])}){clause('needs', needs)}"
         self.steps.append(Step(name, needs, provides, group))
         return f"step {name}{clause('needs', needs)}{clause('provides', provides)}"
 
@@ -260,10 +283,14 @@ class App:
                 done.append(step)
 
         for holder in route.group.lineage() + [route]:
-            for name in holder.checks:
+            for check in holder.checks:
+                name, _, word = check.rstrip(")").partition("(")
                 if name not in named:
                     raise Faulty("a check out of reach")
-                run(named[name], [])
+                if named[name].takes_word != bool(word):
+                    raise Faulty("a word too many" if word else "a missing word")
+                if check not in [step.title() for step in done]:
+                    run(replace(named[name], word=word) if word else named[name], [])
         for need in route.needs:
             run(self.provider(need, route), [])
         return done

@@ -43,7 +43,7 @@ class Recorder:
         def function(request, *values):
             assert request is REQUEST, name
             self.calls.append((name, values))
-            if name == self.refuser:
+            if (name, values) == self.refuser:
                 raise Refused
             if name in self.answers:
                 return self.answers[name]
@@ -98,9 +98,10 @@ def accepted_routes(app):
 def compare_listing(app, routes):
     listing, plans = routec("list"), [app.plan(route) for route in routes]
     for row, route, plan in zip(listing.stdout.splitlines(), routes, plans, strict=True):
-        names = " -> ".join(call.name for call in plan + [route])
+        names = " -> ".join(call.title() for call in plan + [route])
         assert row.split(maxsplit=2) == [route.method, route.path(), names], row
-    unused = [step.name for step in app.steps if not any(step in plan for plan in plans)]
+    used = {step.name for plan in plans for step in plan}
+    unused = [step.name for step in app.steps if step.name not in used]
     assert sorted(line.split()[2] for line in listing.stderr.splitlines()) == sorted(unused)
 
 
@@ -150,7 +151,10 @@ def expected_calls(app, route, segments):
         _, kind = parameters(route.parts)[need]
         return TYPES[kind](given(route, segments)[need])
 
-    return [(call.name, tuple(map(value_of, call.needs))) for call in app.plan(route) + [route]]
+    def arguments(call):
+        return (*([call.word] if call.word else []), *map(value_of, call.needs))
+
+    return [(call.name, arguments(call)) for call in app.plan(route) + [route]]
 
 
 def compare_empty_answers(app, route, module, target):
@@ -200,9 +204,11 @@ def compare(app, routes, module, method, target, trace):
 
     assert handler == said, (trace, handler)
     names = [name for name, _ in functions.calls]
-    assert names == [row[1] for row in rows if row[0] in ("step", "handler")], trace
+    titles = [row[1] for row in rows if row[0] in ("step", "handler")]
+    assert names == [title.partition("(")[0] for title in titles], trace
 
     [route] = [route for route in routes if route.name == handler]
+    assert titles == [call.title() for call in app.plan(route) + [route]], trace
     assert rows[0] == ["matches", route.path(), "line", str(route.line)], trace
     values = list(given(route, segments).items())
     shown = [line.split(maxsplit=3)[1::2] for line in details if line.startswith("  param ")]
@@ -213,7 +219,7 @@ def compare(app, routes, module, method, target, trace):
 
     # Nothing runs after a step that refuses.
     last = app.rng.randrange(len(names))
-    functions = Recorder(app, refuser=names[last])
+    functions = Recorder(app, refuser=calls[last])
     try:
         module["dispatch"](functions, method, target, REQUEST)
     except Refused:
@@ -246,9 +252,9 @@ def try_app(app, compare):
         compare_idle_checks(app)
 
 
-def try_apps(count, rest_chance=0, compare=compare):
+def try_apps(count, rest_chance=0, word_chance=0, compare=compare):
     for seed in range(count):
-        app = App(random.Random(seed), rest_chance)
+        app = App(random.Random(seed), rest_chance, word_chance)
         try:
             try_app(app, compare)
         except Exception:
