@@ -70,3 +70,8 @@ assert output.count(" keeps this path\n") == output.count(" -> fallback\n") == 2
 deep[depth] = "GET /{rest:path} -> bottom needs rest"
 deep += ["GET /{page:path} -> fallback"]
 run("a path under 50,000 groups", deep, "GET " + "/a" * (depth + 10_000), "bottom", depth)
+
+# Whether a step has already run with a word isn't found by going through its other words.
+words = ["step sign_in provides user", "step scope(name) needs user", "GET / -> guarded"]
+words += [f"check scope(w{n}), scope(w{n // 2}.)" for n in range(100_000)]
+run("150,000 words for one step", words, "GET /", "guarded", 150_001)

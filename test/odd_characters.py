@@ -128,3 +128,15 @@ for keys, target, trace in zip(spellings, targets, traces.stdout.split("\n\n"), 
     if (trace.split()[3], answer_to("GET", target)) != (expected, expected):
         wrong.append(target)
 assert not wrong, f"{len(wrong)} of {len(targets)} got the wrong answer: {wrong[:5]}"
+
+# A word takes just the characters that README.md lists, and reaches its step as it's written.
+for char in CHARACTERS[:256] + list("\u0430\u0663\u200b\u212a\uff1a"):
+    word = f"a{char}b"
+    code = routec("code", f"step scope(name)\nGET / -> home check scope({word})")
+    if not re.fullmatch("[A-Za-z0-9_.:-]", char):
+        assert code.returncode == 1 and code.stderr.startswith("app.routes:2: error: "), code
+        continue
+    printed, words = {}, []
+    exec(code.stdout, printed)
+    app = SimpleNamespace(scope=lambda _, word: words.append(word), home=lambda _: words)
+    assert printed["dispatch"](app, "GET", "/?name=other") == [word], words
