@@ -2,7 +2,7 @@
 import ./catalog { Catalog, have_unique_names }
 import ./nesting { covers, is_as_written, lists }
 import ./parser
-import ./plan { Plan, plan_for, prepares, runs }
+import ./plan { Plan, all_checks, answers, plan_for, prepares, runs }
 import ./router { Router }
 import ./source { Check, Group, Problem, Rejected, Route, Source, Step }
 import ./statement { Statement }
@@ -14,11 +14,29 @@ pub type Program {
   pub readonly plans: List<Plan>,  // One for each of the router's routes.
 }
   claim are_prepared(@router.routes, @plans, @groups, @steps)
+  claim have_no_provider_with_word(@steps)
+  claim give_written_words(@router.routes, @plans, @groups, @steps)
 
 spec fn are_prepared(routes: [Route], plans: [Plan], groups: [Group], steps: [Step]) -> Bool {
   plans.size == routes.size
     and have_unique_names(steps)
     and every at, plan in plans { prepares(plan, routes[at], groups, steps) }
+}
+
+spec fn have_no_provider_with_word(steps: [Step]) -> Bool {
+  every step in steps { not step.takes_word or step.provides.is_empty() }
+}
+
+// A step gets a word just if it takes one, and it's one that a check on the route gives that step.
+spec fn give_written_words(routes: [Route], plans: [Plan], groups: [Group], steps: [Step]) -> Bool {
+  plans.size == routes.size and every at, plan in plans {
+    every call in plan {
+      call.step < steps.size
+        and steps[call.step].takes_word == (call.word is not none)
+        and (call.word is none
+          or any check in all_checks(routes[at], groups) { answers(call, check, steps) })
+    }
+  }
 }
 
 // No route runs without a check that's written in a group around it, above or below.
@@ -139,6 +157,8 @@ fn idle_checks(file: Source) -> List<Problem> {
 
 // Only a check can give a step its word, so such a step can't be run to meet a need.
 fn providers_with_words(steps: [Step]) -> List<Problem> {
+  claim result.is_empty() == have_no_provider_with_word(steps)
+
   var problems = List<Problem>()
   for step in steps {
     if step.takes_word and not step.provides.is_empty() {

@@ -25,12 +25,19 @@ spec fn suits_a_step(value: Str, route: Route, steps: [Step]) -> Bool {
   not route.has_parameter(value) or every step in steps { not step.provides.has(value) }
 }
 
+// Only a step that takes a word gets one. Nor does it go without, unless it provides something,
+// which the compiler rejects.
+spec fn has_fitting_word(call: Call, step: Step) -> Bool {
+  if call.word is none { not step.takes_word or step.provides.size > 0 } else { step.takes_word }
+}
+
 // No step runs outside its group, or twice with the same word or none, or before all that it needs
 // has been provided.
 spec fn is_in_order(plan: [Call], route: Route, steps: [Step]) -> Bool {
   every at, call in plan {
     call.step < steps.size
       and route.groups.has(steps[call.step].group)
+      and has_fitting_word(call, steps[call.step])
       and (every earlier in 0..at { plan[earlier] != call })
       and every need in steps[call.step].needs {
         is_available(need, route, steps, plan, at) and suits_a_step(need, route, steps)
@@ -194,6 +201,8 @@ fn schedule_checks(checks: [Check], route: Route, catalog: Catalog) -> Set<Call>
 
     goal = Call { step: catalog.step_for(check, route), word: check.word }
     schedule(goal, edit done, route, catalog)
+    prove every call in done { is_for_checks(call, checks, at + 1, route, steps) }
+    prove runs_in_turn(at, done.keys(), checks, route, steps)
   }
 
   done
@@ -210,7 +219,14 @@ fn schedule_needs(edit done: Set<Call>, route: Route, catalog: Catalog) {
   claim (old done).keys().is_prefix_of(done.keys())
   claim every call in done { (old done).has(call) or is_for_handler(call, route, steps) }
 
-  for need in route.needs {
+  for at, need in route.needs {
+    invariant is_in_order(done.keys(), route, steps)
+    invariant (old done).keys().is_prefix_of(done.keys())
+    invariant every call in done { (old done).has(call) or is_for_handler(call, route, steps) }
+    invariant every met in route.needs[..at] {
+      is_available(met, route, steps, done.keys(), done.size)
+    }
+
     if catalog.origin(need, route, route.handler) is :step(id) {
       schedule(Call { step: id }, edit done, route, catalog)
     }
@@ -221,6 +237,7 @@ fn schedule_needs(edit done: Set<Call>, route: Route, catalog: Catalog) {
 fn schedule(goal: Call, edit done: Set<Call>, route: Route, catalog: Catalog) {
   proved require is_in_order(done.keys(), route, catalog.steps)
   proved require goal.step < catalog.steps.size and route.groups.has(catalog.steps[goal.step].group)
+  proved require has_fitting_word(goal, catalog.steps[goal.step])
   claim if succeeds {
     is_in_order(done.keys(), route, catalog.steps) and done.has(goal)
   }
@@ -244,7 +261,9 @@ fn schedule(goal: Call, edit done: Set<Call>, route: Route, catalog: Catalog) {
 
     invariant every id in waiting { leads_to(id, goal.step, route, catalog.steps) }
     invariant every id in waiting {
-      id < catalog.steps.size and route.groups.has(catalog.steps[id].group)
+      id < catalog.steps.size
+        and route.groups.has(catalog.steps[id].group)
+        and (id == goal.step or catalog.steps[id].provides.size > 0)
     }
 
     top = waiting.key_at(waiting.size - 1)
