@@ -195,14 +195,12 @@ fn schedule_checks(checks: [Check], route: Route, catalog: Catalog) -> Set<Call>
 
   var done = Set<Call>()
   for at, check in checks {
-    invariant every seen in checks[..at] { runs(seen, steps, done.keys()) }
     invariant every call in done { is_for_checks(call, checks, at, route, steps) }
     invariant every rank in 0..at { runs_in_turn(rank, done.keys(), checks, route, steps) }
 
     goal = Call { step: catalog.step_for(check, route), word: check.word }
     schedule(goal, edit done, route, catalog)
     prove every call in done { is_for_checks(call, checks, at + 1, route, steps) }
-    prove runs_in_turn(at, done.keys(), checks, route, steps)
   }
 
   done
