@@ -69,6 +69,31 @@ parameter. If you mean a step there to get it too, rename the parameter, and let
 This has a limit: **a step may still take a parameter that no step provides,** and that may be a
 slip too. Delete `sign_in`, or misspell what it provides, and a check gets `user` from the URL.
 
+### One step for many permissions
+
+    step sign_in               provides user
+    step require_scope(scope)  needs user
+
+    group /billing {
+      check require_scope(billing:read)
+      GET  /       -> invoices
+      POST /refund -> refund  check require_scope(billing:write)
+    }
+
+A name in brackets declares that a step takes one word. It's only a label, and clashes with nothing.
+Such a step may have needs, but it's an error for it to provide anything, even if it's unused.
+
+Each check on it gives it a word of ASCII letters, digits, `_`, `-`, `.` or `:`, with no space before
+or inside the brackets. Leaving the word out is an error, and so is giving one to any other step.
+**The step runs once for each different word,** so a route's word adds to its group's, and never
+replaces it:
+
+    GET   /billing         sign_in -> require_scope(billing:read) -> invoices
+    POST  /billing/refund  sign_in -> require_scope(billing:read) -> require_scope(billing:write) -> refund
+
+The printed code calls `require_scope(request, "billing:read", user)`. The word is always text, even
+`100`, and is never looked up as a parameter or a provided value.
+
 ### A static folder and a fallback page
 
     GET /static/{file:path} -> asset      needs file
@@ -142,17 +167,21 @@ These hold for any file that's accepted:
 - **404 and 405.** A path is unknown exactly when no route matches it, or a group keeps it. A 405 is
   about the winning path, which has no route for the method, and the methods that it allows are
   exactly that path's.
-- **Steps.** No step runs twice, outside its group, or unless a check or the handler depends on it.
+- **Steps.** No step runs twice, except with different words. None runs outside its group, or unless
+  a check or the handler depends on it.
   Each need of a step or a handler has exactly one origin: a parameter, or an earlier step.
   No step is given a parameter under a name that any step in the file provides.
 - **Checks.** A route's own checks are in its sequence, and so is each check that's written in a
   group around it, above or below. They rank from the outermost group inward, with the route's own
   last. Until a check has run, nothing runs but the checks ahead of it, and the steps that it or
   they depend on. Every `check` line has a route inside its group.
+- **Words.** Each check is in the sequence with its own word. A step there has a word just if it's
+  declared to take one, and only one that a check on the route gives it. No such step provides
+  anything.
 
 These are only tested:
-- Reading the words of one line, and rejecting unseen characters. Splitting and decoding a path,
-  refusing its `.` and `..` pieces, and what counts as an int or a uuid.
+- Reading one line, including a check's word, and rejecting unseen characters. Splitting and decoding
+  a path, refusing its `.` and `..` pieces, and what counts as an int or a uuid.
 - The short definitions that the claims share with the code: `matches`, `beats`, their helpers and
   `has_parameter`. Other claims about matching and ranking don't rely on them, but say less, and
   nothing about which of two routes with the same literals wins.
@@ -160,9 +189,10 @@ These are only tested:
 - That a file is only rejected for good reason, against simple models. A compiler that rejected
   every file would satisfy the proofs.
 - That one group's checks rank in the order that they're written, and that needs are met in theirs.
-- All that's printed, so **nothing is proved of the Python itself.** On 950 random apps, its calls
+- All that's printed, so **nothing is proved of the Python itself.** On 1,200 random apps, its calls
   and their arguments are compared with a model, and its answers and steps with the trace. 350 of
   them draw path parameters, and their traces' rows about routes are compared with a model too.
+  250 of the others have steps that take a word.
   Cases by hand cover odd methods and targets, Python's own names, and a path of 50,000 segments.
   It's run on the Python at hand, and only its syntax is checked against 3.8's.
 - That the commands finish without a panic. 100,000 routes take about a second, unless thousands of
