@@ -150,51 +150,56 @@ the value, so that a user can be optional.
 
 ## What's proved, and what isn't
 
-The proofs start from the statement that's read from each line, and from a request's method and
-decoded segments. They end at the router and the step sequences that all three commands print from.
-These hold for any file that's accepted:
-- **Nesting.** No route or step is lost or made up. A route's path is that of each group that it's
-  written inside, and then its own. It gets the checks, and can use the steps, of just those groups.
+The proofs start once each line of the file has been read, and a request's path has been split and
+decoded. They end at the choice of a route and its sequence of steps, which all three commands print
+from. **Nothing is proved of the printed Python,** which is only tested.
+
+These are proved for any file that's accepted:
+- **Nesting.** No route or step is lost or made up. A route's path is that of each group around it,
+  and then its own. It gets the checks, and can use the steps, of just those groups.
 - **Matching.** A request only reaches a route that has its method and matches its whole path.
-- **Ranking.** Against any matching route whose path differs, that route has a literal wherever the
-  other does. It also has one more, or else leaves less to a path parameter. A route that wins the
-  path and has the method gets the request unless a group keeps the path, so no tie or duplicate is
-  accepted.
+- **Ranking.** Of the routes' paths that match a request, one always wins, so no tie is accepted.
+  It has a literal wherever the others do. Against each, it also has an extra literal, or else
+  leaves less to a path parameter. The route with that path and the request's method gets the
+  request, unless a group keeps the path. No two routes have both the same path and the same method.
 - **Path parameters.** Nothing follows one in a route. No segment that one takes is empty or has a
-  slash, and their joined value, cut at its slashes, is exactly those segments.
-- **Kept paths.** At or under the whole path of any group that's written, no path parameter takes
-  one of that path's literals. A request is only kept if the winning route's would.
-- **404 and 405.** A path is unknown exactly when no route matches it, or a group keeps it. A 405 is
-  about the winning path, which has no route for the method, and the methods that it allows are
-  exactly that path's.
-- **Steps.** No step runs twice, except with different words. None runs outside its group, or unless
-  a check or the handler depends on it.
-  Each need of a step or a handler has exactly one origin: a parameter, or an earlier step.
-  No step is given a parameter under a name that any step in the file provides.
-- **Checks.** A route's own checks are in its sequence, and so is each check that's written in a
-  group around it, above or below. They rank from the outermost group inward, with the route's own
-  last. Until a check has run, nothing runs but the checks ahead of it, and the steps that it or
-  they depend on. Every `check` line has a route inside its group.
-- **Words.** Each check is in the sequence with its own word. A step there has a word just if it's
-  declared to take one, and only one that a check on the route gives it. No such step provides
-  anything.
+  slash, and the value in a trace is exactly those segments, joined by `/`.
+- **Kept paths.** If a request is at or under a group's whole path, and fits its types, no path
+  parameter takes one of that path's literals. A group stops a request only if the winning route
+  would take one.
+- **404 and 405.** A path is unknown exactly when no route matches it, or a group keeps it. A 405
+  means that the winning path has no route for the method. The methods that it allows are exactly
+  that path's.
+- **Steps.** No step runs twice, except with different words. A step only runs inside its group, and
+  only if a check names it, or a check or the handler depends on it. Each need is met by the path or
+  by one earlier step, and never by both. No step is given a parameter under a name that any step in
+  the file provides.
+- **Checks.** A route's sequence has its own checks, and each one that's written in a group around
+  it, above or below. They take turns from the outermost group inward, with the route's own last.
+  Until a check has run, nothing runs but the checks ahead of it, and the steps that it or they
+  depend on. Every `check` line has a route inside its group.
+- **Words.** A check's step is in the sequence with that check's word. A step that takes a word
+  always gets one, from a check on the route, and provides nothing. No other step gets a word.
 
 These are only tested:
-- Reading one line, including a check's word, and rejecting unseen characters. Splitting and decoding
-  a path, refusing its `.` and `..` pieces, and what counts as an int or a uuid.
-- The short definitions that the claims share with the code: `matches`, `beats`, their helpers and
-  `has_parameter`. Other claims about matching and ranking don't rely on them, but say less, and
-  nothing about which of two routes with the same literals wins.
-- That a group with no routes is rejected for a segment after a path parameter.
+- Reading the lines, including a check's word. Splitting and decoding a path, refusing its `.` and
+  `..` pieces, and what counts as an int or a uuid.
+- That a line which can't be read, such as a mistyped `check`, rejects the file and isn't skipped.
+  The same goes for an unseen character, a group that's never closed, two parameters with one name
+  in a route's path, and a segment after a path parameter in a group with no routes.
+- What it means for a path to match, or to beat another. The claims share those short definitions
+  with the code: `matches`, `beats`, their helpers and `has_parameter`. Other claims about matching
+  and ranking don't rely on them, but say less, and nothing about which of two routes with the same
+  literals wins.
 - That a file is only rejected for good reason, against simple models. A compiler that rejected
   every file would satisfy the proofs.
-- That one group's checks rank in the order that they're written, and that needs are met in theirs.
-- All that's printed, so **nothing is proved of the Python itself.** On 1,200 random apps, its calls
-  and their arguments are compared with a model, and its answers and steps with the trace. 350 of
-  them draw path parameters, and their traces' rows about routes are compared with a model too.
-  250 of the others have steps that take a word.
+- That one group's checks take turns in the order that they're written, and that needs are met in
+  the order that they're listed.
+- All that's printed. On 1,200 random apps, the Python's calls and their arguments are compared with
+  a model, and its answers and steps with the trace. 350 of the apps draw path parameters, and their
+  traces' rows about routes are compared with a model too. Another 250 have steps that take a word.
   Cases by hand cover odd methods and targets, Python's own names, and a path of 50,000 segments.
-  It's run on the Python at hand, and only its syntax is checked against 3.8's.
+  The code is run on the Python at hand, and only its syntax is checked against 3.8's.
 - That the commands finish without a panic. 100,000 routes take about a second, unless thousands of
   literals stand where thousands of other routes have a parameter. The search for ties is then
   quadratic: 5,000 pages at both `/page` and `/{lang:text}/page` take 0.3 s, and 50,000 take 30 s.
