@@ -1,11 +1,7 @@
 # Notes
 
 ## Open questions about the spec
-- Should one route be able to check a step with two words, such as `require_scope(billing:read)` in
-  its group and `require_scope(billing:write)` on its own line? The spec says that a step runs once,
-  and the ticket doesn't cover this. For now both run, as the two copies that they replace did, since
-  dropping either would skip a check. So `limit(10)` adds to an outer `limit(100)`, and doesn't
-  replace it. If "once" is meant whatever the word, such a file has to be rejected instead.
+None.
 
 ## Rules that must always hold
 1. A request only reaches a route that matches its whole path, with the right types, and its method.
@@ -15,7 +11,8 @@
 3. I get 404 only if no route matches the path or a group keeps it, and 405 only if the winning path
    lacks the method.
 4. Every step that an endpoint requires runs once, after the steps it depends on. No other step runs.
-   A step that takes a word counts as a separate step for each word that it's checked with.
+   A step that takes a word counts as a separate step for each word that it's checked with, so a
+   route's word adds to its group's.
 5. A group's checks run before the handler of every route inside it, however deeply it's nested.
 6. The printed code does what the trace says it will.
 7. No step is given a parameter under a name that some step in my file provides.
