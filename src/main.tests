@@ -472,6 +472,79 @@ test "an open path parameter doesn't serve what lies under a group" with scenari
   expect_traces(routes, stdout)
 }
 
+test "an escaped slash doesn't get around a guarded folder" with scenarios {
+  routes = """
+    step require_owner
+    group /files/private \{
+      check require_owner
+      GET /\{name:text} -> private_file needs name
+    }
+    GET /files/\{name:text} -> public_file needs name
+    """
+
+  stdout = """
+    GET /files/private%2Ftax.pdf -> 404 unknown path
+      misses   /files/\{name:text}  line 6: "private/tax.pdf" holds a slash
+
+    POST /files/%2fetc%2fpasswd -> 404 unknown path
+      misses   /files/\{name:text}  line 6: "/etc/passwd" holds a slash
+
+    GET /files/private/tax.pdf -> private_file
+      matches  /files/private/\{name:text}  line 4
+      param    name           = "tax.pdf"
+      step     require_owner  checked on line 3
+      handler  private_file   gets name
+
+    GET /files/private/a%2Fb -> 404 unknown path
+      misses   /files/private/\{name:text}  line 4: "a/b" holds a slash
+
+    GET /files/a%252Fb -> public_file
+      matches  /files/\{name:text}  line 6
+      param    name         = "a%2Fb"
+      handler  public_file  gets name
+
+    GET /files/a%5Cb -> public_file
+      matches  /files/\{name:text}  line 6
+      param    name         = "a\\b"
+      handler  public_file  gets name
+
+    GET /files/ -> 404 unknown path
+      misses   /files/\{name:text}  line 6: "" isn't non-empty text
+
+    """
+
+  expect_traces(routes, stdout)
+}
+
+test "only a literal matches an escaped slash" with scenarios {
+  routes = """
+    GET /repos/acme%2Fsite -> site
+    GET /repos/\{name:text} -> repo needs name
+    GET /ids/\{id:int} -> by_id needs id
+    """
+
+  stdout = """
+    GET /repos/acme%2fsite -> site
+      matches  /repos/acme%2Fsite  line 1
+      misses   /repos/\{name:text}  line 2: "acme/site" holds a slash
+      handler  site
+
+    GET /repos/acme%2Fshop -> 404 unknown path
+      misses   /repos/\{name:text}  line 2: "acme/shop" holds a slash
+
+    GET /repos/acme?next=a%2Fb -> repo
+      matches  /repos/\{name:text}  line 2
+      param    name  = "acme"
+      handler  repo  gets name
+
+    GET /ids/1%2F2 -> 404 unknown path
+      misses   /ids/\{id:int}  line 3: "1/2" isn't an int
+
+    """
+
+  expect_traces(routes, stdout)
+}
+
 test "a fallback page doesn't answer a mistyped call" with scenarios {
   routes = """
     step sign_in provides user
