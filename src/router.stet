@@ -140,7 +140,7 @@ pub fn Router.dispatch(self, method: Str, path: [Text]) -> Outcome {
       and not is_kept(path, @pattern(id), @group_tree)
   }
 
-  // These five state the harm without `matches` or `beats`, in case either has a slip. No other
+  // These six state the harm without `matches` or `beats`, in case either has a slip. No other
   // route can take a request that a route spells out in full.
   claim every at, route in @routes {
     if route.method == method and is_spelled_out(path, route.pattern) { result == :found(at) }
@@ -150,6 +150,16 @@ pub fn Router.dispatch(self, method: Str, path: [Text]) -> Outcome {
   claim if result is :found(at) {
     @routes[at].pattern.size <= path.size and every i, segment in @routes[at].pattern {
       if segment is :literal(word) { path[i] == word } else { path[i].size > 0 }
+    }
+  }
+
+  // No parameter of any type takes a segment with a slash, which a handler could read as a deeper
+  // path than the one that was routed.
+  claim if result is :found(at) {
+    every i, value in path {
+      if value.has('/') {
+        i < @routes[at].pattern.size and @routes[at].pattern[i] is :literal(_)
+      }
     }
   }
 

@@ -86,6 +86,7 @@ const an_id = "123e4567-e89b-12d3-a456-426614174000"
 table Piece | written: Str | is_literal: Bool {
   a         | "a"          | true
   one       | "1"          | true
+  slash     | "x%2Fy"      | true
   int       | `{@:int}`    | false
   uuid      | `{@:uuid}`   | false
   text      | `{@:text}`   | false
@@ -102,14 +103,14 @@ table Value | text: Str {
 }
 
 table fits(piece: Piece, value: Value) -> Bool {
-  :a    | :a           => true
-  :one  | :one         => true
-  :int  | :one or :two => true
-  :uuid | :id          => true
-  :text | _            => true
-  :path | :slash       => false
-  :path | _            => true
-  _     | _            => false
+  :a             | :a           => true
+  :one           | :one         => true
+  :slash         | :slash       => true
+  _              | :slash       => false
+  :int           | :one or :two => true
+  :uuid          | :id          => true
+  :text or :path | _            => true
+  _              | _            => false
 }
 
 fn sequences<T: Copy + Owned>(items: [T], size: Int) -> List<List<T>> {
@@ -227,7 +228,7 @@ test "every set of three two-segment routes acts as the model does" {
 }
 
 test "every pair of a route with a path parameter and another acts as the model does" {
-  patterns = routes_up_to([:a, :one, :int, :uuid, :text], 2)
+  patterns = routes_up_to([:a, :one, :slash, :int, :uuid, :text], 2)
   requests = sequences_up_to(Value.all, 3)
   for open in patterns.filter(route => route.has(:path)) {
     for other in patterns {

@@ -92,7 +92,7 @@ def is_rest(part):
 def fits(part, segment):
     if "{" not in part:
         return part == segment
-    if is_rest(part) and "/" in segment:
+    if "/" in segment:
         return False
     try:
         value = TYPES[part.strip("{}").split(":")[1]](segment)

@@ -113,7 +113,7 @@ for code in sorted(escaped - set(b"\t\n")):
 assert len(escaped) > 100_000 and not wrong, f"{len(wrong)} weren't reported: {wrong[:5]!a}"
 
 # However its dots and slashes are spelled, a value with a . or .. piece gets 400, from both the
-# trace and the printed code. Any other reaches the handler.
+# trace and the printed code. Any other with a slash gets 404, and the rest reach the handler.
 MEANINGS = {
     ".": ".", "%2e": ".", "%2F": "/", "%2f": "/", "a": "a",
     "%252F": "%2F", "%5C": "\\", "%0A": "\n",
@@ -124,7 +124,8 @@ traces = routec("trace", ROUTES, stdin="".join(f"GET {target}\n" for target in t
 wrong = []
 for keys, target, trace in zip(spellings, targets, traces.stdout.split("\n\n"), strict=True):
     enclosed = "/" + "".join(MEANINGS[key] for key in keys) + "/"
-    expected = "400" if "/./" in enclosed or "/../" in enclosed else "show_user"
+    routed = "404" if "/" in enclosed[1:-1] else "show_user"
+    expected = "400" if "/./" in enclosed or "/../" in enclosed else routed
     if (trace.split()[3], answer_to("GET", target)) != (expected, expected):
         wrong.append(target)
 assert not wrong, f"{len(wrong)} of {len(targets)} got the wrong answer: {wrong[:5]}"

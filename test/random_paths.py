@@ -34,7 +34,8 @@ def rival_rows(routes, on_path, segments):
             continue
         if misses:
             part, value = misses[0]
-            reason = f"isn't {TYPE_NAMES[part.strip('{}').split(':')[1]]}"
+            kind = part.strip("{}").split(":")[1]
+            reason = "holds a slash" if kind == "text" and value else f"isn't {TYPE_NAMES[kind]}"
             rows.append(("misses", route, f"{value!r} {reason}"))
         else:
             is_level = literals(route.parts) == literals(on_path[0].parts)
@@ -68,5 +69,5 @@ def compare_rows(app, routes, module, method, target, trace):
 try_apps(350, rest_chance=0.35, compare=compare_rows)
 wanted = ["found", 400, 404, 405, "a value of several segments", "kept by one group"]
 wanted += ["kept by several", "its path parameter takes more", "a literal beats a parameter"]
-wanted += [f"isn't {name}" for name in TYPE_NAMES.values()]
+wanted += [f"isn't {name}" for name in TYPE_NAMES.values()] + ["holds a slash"]
 assert all(seen[outcome] >= 100 for outcome in wanted), seen
