@@ -22,12 +22,13 @@ None.
     starts with a slash, and has no empty piece.
 11. At or under a group's path, no path parameter takes one of that path's literal segments.
 12. A step gets its word exactly as I wrote it, whatever the request.
+13. No text parameter's value holds a slash.
 
 ## Other rules
 - Crossed routes tie, such as `/users/{id:text}` and `/{team:text}/settings`, unless a third route
   covers all that they share, and beats both. The leftmost literal doesn't win. Several routes that
-  only cover it between them won't do, and a path parameter doesn't cover text, which can hold
-  a slash.
+  only cover it between them won't do. A path parameter covers any other parameter, and a literal
+  with `%2F` shares no request with one.
 - Ties are judged as if no group kept a path. A request that a group keeps tries no other route.
 - Of int, uuid and text, no type beats another, so routes that differ only as `{id:int}` and
   `{name:text}` do are a tie.
@@ -39,7 +40,7 @@ None.
 - A request with a trailing or doubled slash gets 404, and a route can't be written with one. Inside
   a group, `/` is the group's own path.
 - A query or a fragment is ignored. Segments are percent-decoded after the path is split, in routes
-  as well as requests, and only once. A text parameter can hold a slash or a control character.
+  as well as requests, and only once.
 - A request gets 400 if it doesn't start with `/`, has a bad escape, isn't UTF-8 once it's decoded,
   or has a `.` or `..` piece in any segment. A route's literal like that is an error.
 - `trace` takes a method and a path in two arguments exactly as they are, spaces and all. A line of
@@ -49,7 +50,8 @@ None.
   request's method, or else the first with that path. If several groups keep the path, it names the
   first in the file.
 - `beats` and `misses` rows go from the left of the path: a literal, then a parameter, then a path
-  parameter. A `misses` row is about the first segment that its route refuses.
+  parameter. A `misses` row is about the first segment that its route refuses. If that has a slash,
+  only a text parameter's row says `holds a slash`, and the others name their type.
 - A segment after a path parameter is a syntax error, even in a group with no routes.
 - A literal can't start with `:` or contain `{ } < > * ?`, unless they're percent-encoded.
 - Nor can it hold, unencoded, a character that a trace escapes as unseen, even a joiner or a

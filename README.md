@@ -41,10 +41,11 @@ a wrong command line or unreadable input, and 3 if output was lost.
   that run for every route in its group, above or below it. At the top, it covers the whole file.
   A `check` line with no route to cover, at any depth, is an error. An empty group is fine.
 - **Parameters** fill a whole segment: `{id:int}` (64 bits, with no `+` or leading zeros),
-  `{key:uuid}` (lower-case) or `{name:text}` (anything but empty). `{file:path}` takes the rest.
-  A request gets 400 if a decoded segment, cut at its slashes, has a `.` or `..` piece. But **a text
-  value still isn't a safe file name.** `%2Fetc%2Fpasswd` arrives as `/etc/passwd`, and backslashes
-  and control characters pass too.
+  `{key:uuid}` (lower-case) or `{name:text}` (not empty, and with no slash once it's decoded).
+  `{file:path}` takes the rest. So `/files/private%2Ftax.pdf` misses `/files/{name:text}`, and only a
+  literal that's written with `%2F` matches such a segment. A request gets 400 if a decoded segment,
+  cut at its slashes, has a `.` or `..` piece. But **a value still isn't a safe file name,** since
+  it can hold backslashes and control characters.
 - **Each need** comes from a parameter of that name, or from one step. A step that's declared in a
   group is only available there, so two groups can provide `user` in different ways.
 - **Order.** Checks run from the outermost group inward, then the route's own, and then whatever else
@@ -125,9 +126,12 @@ So the fallback page doesn't answer a mistyped call:
       stops    /{page:path}            line 2: the group on line 5 keeps this path
       misses   /api/projects/{id:int}  line 6: "seven" isn't an int
 
-There are two limits:
+There are three limits:
 - **A path value can still hold backslashes and control characters.** It never starts with a slash,
   and has no empty, `.` or `..` piece, but `..%5Csecret` arrives as `..\secret`.
+- **A group doesn't keep its path in other capitals.** `/files/PRIVATE/tax.pdf` isn't under a checked
+  `group /files/private`, so an open `/files/{name:path}` gets `PRIVATE/tax.pdf`. On a disk that
+  ignores case, that names the guarded file.
 - **A group doesn't keep a path that misses its types.** `group /files/by_id/{id:int}` keeps
   `/files/by_id/7/a` from `/files/{name:path}`, but not `/files/by_id/seven/a` or
   `/files/by_id/07/a`. To keep those too, put it inside a `group /files/by_id`.
@@ -158,6 +162,7 @@ These are proved for any file that's accepted:
 - **Nesting.** No route or step is lost or made up. A route's path is that of each group around it,
   and then its own. It gets the checks, and can use the steps, of just those groups.
 - **Matching.** A request only reaches a route that has its method and matches its whole path.
+  No parameter, of any type, takes a segment that holds a slash.
 - **Ranking.** Of the routes' paths that match a request, one always wins, so no tie is accepted.
   It has a literal wherever the others do. Against each, it also has an extra literal, or else
   leaves less to a path parameter. The route with that path and the request's method gets the

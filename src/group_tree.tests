@@ -23,6 +23,13 @@ test "a group's whole path counts, with its types" {
   expect keeper_of(groups, "/c/d/e", 1) is none
 }
 
+test "an escaped slash misses a group's text parameter" {
+  groups: List<Str> = [`/{name:text}/a`, "}", "/x%2Fz/a", "}"]
+  expect keeper_of(groups, "/x%252Fy/a", 1) == 1
+  expect keeper_of(groups, "/x%2Fy/a", 1) is none
+  expect keeper_of(groups, "/x%2Fz/a", 1) == 3
+}
+
 test "of the groups that keep a path, the first in the file is named" {
   expect keeper_of(["/a/b", "}", "/a", "}"], "/a/b", 0) == 1
   expect keeper_of(["/a", "", "/b", "}", "}", "}", "/a", "}"], "/a/b", 0) == 1

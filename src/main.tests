@@ -161,26 +161,28 @@ test "dots can't hide behind an escaped slash" with scenarios {
       expect run_command("trace app", input: "GET {path}\n")
         == CommandResult { stdout: "GET {path} -> {malformed}" }
     }
-
-    for (path, name) in [
-      ("/files/a..%2F.b%2F...", "a../.b/..."),
-      ("/files/..%252Fetc", "..%2Fetc"),
-      ("/files/a%2Fb?back=..%2Fc", "a/b"),
-    ] {
-      stdout = """
-        GET {path} -> file
-          matches  /files/\{name:text}  line 1
-          param    name  = "{name}"
-          handler  file  gets name
-
-        """
-
-      expect run_command("trace app", input: "GET {path}\n") == CommandResult { stdout }
-    }
   })
 }
 
-test "nor can they in a literal" with scenarios {
+test "other dots are no reason for a 400" with scenarios {
+  stdout = """
+    GET /files/a..%2F.b%2F... -> 404 unknown path
+      misses   /files/\{name:text}  line 1: "a../.b/..." holds a slash
+
+    GET /files/..%252Fetc -> file
+      matches  /files/\{name:text}  line 1
+      param    name  = "..%2Fetc"
+      handler  file  gets name
+
+    GET /files/a%2Fb?back=..%2Fc -> 404 unknown path
+      misses   /files/\{name:text}  line 1: "a/b" holds a slash
+
+    """
+
+  expect_traces(`GET /files/{name:text} -> file needs name`, stdout)
+}
+
+test "dots can't hide in a literal either" with scenarios {
   with_routes("GET /a%2Fb -> fine\n{each("GET /a%2F.. -> never", "group /.%2Fa \{\n}")}", () => {
     stderr = "app:2: error: a segment can't be . or ..\n"
     expect run_command("list app") == CommandResult { exit_code: 1, stderr }
@@ -386,29 +388,37 @@ test "a literal decides before a path parameter does, and can settle a tie" with
       param    file   = "about/team/ann.png"
       handler  asset  gets file
 
-    GET /static/css/a%2Fb -> three
-      matches  /\{a:text}/\{b:text}/\{c:text}  line 4
+    GET /static/css/a%2Fb -> 404 unknown path
       misses   /static/\{file:path}          line 1: "a/b" isn't a path segment
-      param    a      = "static"
-      param    b      = "css"
-      param    c      = "a/b"
-      handler  three
+      misses   /\{a:text}/\{b:text}/\{c:text}  line 4: "a/b" holds a slash
 
     """
 
   expect_traces(routes, stdout)
 }
 
-test "a path parameter can't settle a tie between texts, which may hold a slash" with scenarios {
-  routes = """
-    GET /a/\{x:text}/\{y:text} -> one
-    GET /\{x:text}/b/\{y:text} -> two
-    GET /a/b/\{rest:path} -> three
+test "a path parameter can settle a tie between texts, and an int can't" with scenarios {
+  crossed = "GET /a/\{x:text}/\{y:text} -> one\nGET /\{x:text}/b/\{y:text} -> two\n"
+  stdout = """
+    GET  /a/\{x:text}/\{y:text}  one
+    GET  /\{x:text}/b/\{y:text}  two
+    GET  /a/b/\{rest:path}      three
+
     """
 
-  with_routes(routes, () => {
+  with_routes(crossed + `GET /a/b/{rest:path} -> three`, () => {
+    expect run_command("list app") == CommandResult { stdout }
+
+    write_file("app", crossed + `GET /a/b/{id:int} -> three`)
     ran = run_command("list app")
     expect ran.exit_code == 1 and ran.stdout == "" and ran.stderr.contains("ties with")
+  })
+}
+
+test "a literal with an escaped slash doesn't tie with text" with scenarios {
+  stdout = "GET  /a%2Fb/\{x:text}  one\nGET  /\{x:text}/c      two\n"
+  with_routes("GET /a%2Fb/\{x:text} -> one\nGET /\{x:text}/c -> two\n", () => {
+    expect run_command("list app") == CommandResult { stdout }
   })
 }
 
@@ -505,7 +515,7 @@ test "an escaped slash doesn't get around a guarded folder" with scenarios {
 
     GET /files/a%5Cb -> public_file
       matches  /files/\{name:text}  line 6
-      param    name         = "a\\b"
+      param    name         = "a\\\\b"
       handler  public_file  gets name
 
     GET /files/ -> 404 unknown path

@@ -75,10 +75,12 @@ test "a tie with a path parameter needs a single route that covers it all" {
   expect matcher_of(crossed + [`/a/b/{y:text}`, `/a/b/{y:text}/{p:path}`]) fails Ties { .. }
   expect winning_path(crossed + [`/a/b/{p:path}`], "/a/b/c/d") == `/a/b/{p:path}`
 
-  // Both of these take /a/b/c%2Fd, and a path parameter doesn't.
-  expect matcher_of([`/a/{x:text}/{y:text}`, `/{x:text}/b/{y:text}`, `/a/b/{p:path}`]) fails Ties {
-    all: [Tie { earlier: 0, later: 1 }],
-  }
+  texts: List<Str> = [`/a/{x:text}/{y:text}`, `/{x:text}/b/{y:text}`, `/a/b/{p:path}`]
+  expect winning_path(texts, "/a/b/c") == `/a/b/{p:path}`
+  expect winning_path(texts, "/a/b/c%2Fd") is none
+}
 
-  expect winning_path([`/a/{p:path}`, `/{x:text}/b%2Fc`], "/a/b%2Fc") == `/{x:text}/b%2Fc`
+test "a literal with a slash shares no request with a parameter" {
+  other = each(`/a/{p:path}`, `/a/{p:text}`)
+  expect winning_path([other, `/{x:text}/b%2Fc`], "/a/b%2Fc") == `/{x:text}/b%2Fc`
 }

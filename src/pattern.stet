@@ -16,13 +16,13 @@ const longest_int = "-9223372036854775808".size
 const uuid_size = 36
 
 // An int or a uuid has only one spelling. Otherwise /users/01 would get past the literal route
-// /users/1, and reach /users/{id:int} with the same id and other checks.
+// /users/1, and reach /users/{id:int} with the same id and other checks. A slash in a value would
+// let /files/private%2Fa get past the routes for /files/private in the same way.
 pub fn Kind.accepts(self, value: Str) -> Bool {
   match self {
     :int => 0 < value.size <= longest_int and is_canonical_int(value)
     :uuid => value.size == uuid_size and has_uuid_digits(value)
-    :text => value.size > 0
-    :path => value.size > 0 and not value.has('/')
+    :text | :path => value.size > 0 and not value.has('/')
   }
 }
 
@@ -103,8 +103,7 @@ pub spec fn aligned(a: [Segment], b: [Segment]) -> Bool {
 pub fn Segment.includes(self, other: Segment) -> Bool {
   match other {
     :literal(word) => @accepts(word)
-    :parameter(kind) => self is :parameter(own)
-      and (own == kind or own is :text or (own is :path and kind is not :text))
+    :parameter(kind) => self is :parameter(own) and (own == kind or own is :text | :path)
   }
 }
 
@@ -125,7 +124,7 @@ pub fn intersection(a: [Segment], b: [Segment]) -> Pattern {
     right = segment_at(b, at)
     narrower = if left.includes(right) { right } else { left }
 
-    // No type takes just one segment without a slash, so text stands in for that.
+    // Text takes just one of the segments that a path parameter does.
     goes_on = at == size - 1 and is_open(a) and is_open(b)
     if narrower is :parameter(:path) and not goes_on { :parameter(:text) } else { narrower }
   })

@@ -92,11 +92,10 @@ def _is_uuid(segment):
 
 
 def _is_text(segment):
-    return segment != ""
-
-
-def _is_path(segment):
     return segment != "" and "/" not in segment
+
+
+_is_path = _is_text  # Each segment that a path parameter takes has to be text.
 
 
 def _expect_none(result):

@@ -131,6 +131,7 @@ fn rival_rows(program: Program, path: [Text], winner: Route?) -> List<Row> {
 fn type_miss(pattern: [Segment], path: [Text]) -> Text? {
   for at, value in path {
     if segment_at(pattern, at) is :parameter(kind) and not kind.accepts(value) {
+      if kind is :text and value.has('/') { return "{quoted(value)} holds a slash" }
       return "{quoted(value)} isn't {kind.description}"
     }
   }

@@ -82,13 +82,14 @@ def value_shown_by(text):
 
 # A trace shows just the value that a parameter gets, or that doesn't suit its type.
 values = ["".join(CHARACTERS[at : at + 500]) for at in range(0, len(CHARACTERS), 500)]
-values += ["me ", " me", '"me"', "\\n", "%41", "a -> b"]
+values += [values[0].replace("/", ""), "me ", " me", '"me"', "\\n", "%41", "a -> b"]
 for start, before, after in [("/", " = ", ""), ("/n/", ": ", " isn't an int")]:
     lines = "".join(f"GET {start}{quote(value, safe='')}\n" for value in values)
     traces = routec("trace", ROUTES, stdin=lines).stdout.split("\n\n")
     for value, trace in zip(values, traces, strict=True):
         [row] = [row for row in trace.split("\n") if row.startswith(("  param ", "  misses "))]
-        shown = row.partition(before)[2].removesuffix(after)
+        left, right = (": ", " holds a slash") if start == "/" and "/" in value else (before, after)
+        shown = row.partition(left)[2].removesuffix(right)
         assert value_shown_by(shown) == value, f"{value!a:.40} is shown as {shown!a:.40}"
 
 # A literal can hold any character percent-encoded, and as it is if a trace would show it.

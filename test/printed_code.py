@@ -35,8 +35,8 @@ GET /"\\/café/%0A/{int:int}/{from:uuid}/{segments:text} -> class needs app, req
 ''')
 key = "123e4567-e89b-12d3-a456-426614174000"
 app = SimpleNamespace(import_=lambda _, *values: values, class_=lambda *values: values)
-answer = dispatch(app, "GET", f'/"\\/caf%C3%A9/%0a/-7/{key}/a%2Fb?c', "the request")
-assert answer == ("the request", -7, UUID(key), "a/b"), answer
+answer = dispatch(app, "GET", f'/"\\/caf%C3%A9/%0a/-7/{key}/a%252Fb?c', "the request")
+assert answer == ("the request", -7, UUID(key), "a%2Fb"), answer
 
 # Any name will do for a parameter, a value, a step or a handler. These come from Python itself and
 # from the printed module, so that the list can't share a gap with the compiler's.
@@ -188,18 +188,30 @@ dispatch = compiled("""
     GET /{all:path} -> page needs all
     GET /static/{map:path} -> asset needs map
     PUT /{a:text}/{b:text} -> pair needs b
+    PUT /{a:text}/js%2Fapp.js -> pair needs a
 """)
 app = SimpleNamespace(**{n: lambda _, value, n=n: (n, value) for n in ("page", "asset", "pair")})
 assert dispatch(app, "GET", "/static/js/vendor/app.js?v=3/4") == ("asset", "js/vendor/app.js")
 assert dispatch(app, "GET", "/static/caf%C3%A9/a%252F%5C%0A") == ("asset", "café/a%2F\\\n")
 assert dispatch(app, "GET", "/static/7") == ("asset", "7")
 assert dispatch(app, "GET", "/static") == ("page", "static")
-assert dispatch(app, "PUT", "/static/js%2Fapp.js") == ("pair", "js/app.js")
+assert dispatch(app, "PUT", "/static/js%2Fapp.js") == ("pair", "static")
+assert failure_of(dispatch, None, "PUT", "/static/js%2Fother.js").status == 404
 assert failure_of(dispatch, None, "GET", "/a/b").allowed == ["PUT"]
 for target in ["/", "/static/", "/static/js/", "/static//etc/passwd", "/static/js/%2Fetc"]:
     assert failure_of(dispatch, None, "GET", target).status == 404, target
 for target in ["/static/a/../b", "/static/a/%2e", "/static/a/..%2Fb"]:
     assert failure_of(dispatch, None, "GET", target).status == 400, target
+
+# An escaped slash misses a text parameter in a group's path too, so that group doesn't keep it.
+dispatch = compiled("""
+    GET /a%2Fb/{rest:path} -> page needs rest
+    GET /a/{rest:path} -> page needs rest
+    group /{name:text}/private {
+    }
+""")
+assert dispatch(app, "GET", "/a%2Fb/private") == ("page", "private")
+assert failure_of(dispatch, None, "GET", "/a/private").status == 404
 
 # A tree that's deeper than Python can indent, or recurse, still falls back from a literal to a
 # parameter. Its functions hold 40 levels each, so the fork is tried on both sides of their edges.
@@ -224,12 +236,14 @@ for depth in (1, 37, 38, 39, 40, 41, 78, 79, 80, 81, 50_000):
     dispatch = compiled(f"""
         GET {start}/{{rest:path}} -> rest needs rest
         GET /{{first:text}}{start[2:]}/{{last:text}} -> other
+        GET /{{first:text}}{start[2:]}/private%2Fx -> other
         group {start}/private {{
         }}
     """)
     assert dispatch(app, "GET", f"{start}/public/private") == "public/private"
     assert dispatch(app, "GET", f"{start}/private%2Fx") == "other"
     assert failure_of(dispatch, None, "PUT", f"{start}/public").status == 405
-    for method, end in [("GET", "private"), ("PUT", "private"), ("GET", "%70rivate/x")]:
+    ends = [("GET", "private"), ("PUT", "private"), ("GET", "%70rivate/x"), ("GET", "private%2Fy")]
+    for method, end in ends:
         error = failure_of(dispatch, None, method, f"{start}/{end}")
         assert (error.status, error.args) == (404, (f"{start}/{end}",)), (depth, method, end)
