@@ -125,6 +125,12 @@ dispatch = compiled("step sign_in provides user\ncheck sign_in\nGET / -> page")
 app = SimpleNamespace(sign_in=lambda _: None, page=lambda _: "secret")
 assert type(failure_of(dispatch, app, "GET", "/")) is TypeError
 
+# Nor when that check provides a session too.
+dispatch = compiled("step sign_in provides user, session\nGET / -> page check sign_in")
+for answer in [(None, None), ("ann", None), (False, "s")]:
+    app = SimpleNamespace(sign_in=lambda _: answer, page=lambda _: "secret")
+    assert type(failure_of(dispatch, app, "GET", "/")) is TypeError, answer
+
 # A user is optional on a route that only needs one, but the step still has to be a plain function.
 dispatch = compiled("""
     step sign_in provides user
