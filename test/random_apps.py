@@ -158,7 +158,7 @@ def expected_calls(app, route, segments):
 
 
 def compare_empty_answers(app, route, module, target):
-    """A check's one value stops the request if it's None or False. No other empty value does."""
+    """Any of a check's values stops the request if it's None or False. No other empty one does."""
     plan = app.plan(route)
     names = [call.name for call in plan + [route]]
     checks = [name for holder in route.group.lineage() + [route] for name in holder.checks]
@@ -166,23 +166,27 @@ def compare_empty_answers(app, route, module, target):
         if not step.provides:
             continue
         says_no = app.rng.random() < 0.5
-        value = app.rng.choice([None, False] if says_no else [0, 0.0, "", [], (), (None,), {}])
-        is_single = len(step.provides) == 1
-        answer = value if is_single else (value,) * len(step.provides)
+        values = [app.rng.choice([0, 0.0, "", [], (), (None,), {}, "a"]) for _ in step.provides]
+        if says_no:
+            for place in app.rng.sample(range(len(values)), app.rng.randint(1, len(values))):
+                values[place] = app.rng.choice([None, False])
+        is_single = len(values) == 1
+        answer = values[0] if is_single else tuple(values)
         functions = Recorder(app, answers={step.name: answer})
         try:
             outcome = module["dispatch"](functions, route.method, target, REQUEST)
         except TypeError:
             outcome = TypeError
 
-        stops = says_no and is_single and step.name in checks
+        stops = says_no and step.name in checks
         expected = (TypeError, names[: at + 1]) if stops else (route.name, names)
         assert (outcome, [name for name, _ in functions.calls]) == expected, (step.name, answer)
         if stops:
             is_early = not set(checks[: checks.index(step.name)]) <= set(names[:at])
-            seen["no from an early check" if is_early else "no from a check"] += 1
-        elif says_no:
-            seen["no from a need" if is_single else "no in a tuple"] += 1
+            source = "an early check" if is_early else "a check"
+        else:
+            source = "a need"
+        seen[f"no from {source}" if is_single else f"no in a tuple from {source}"] += says_no
 
 
 def compare(app, routes, module, method, target, trace):
@@ -270,5 +274,6 @@ if __name__ == "__main__":
     wanted += [f"a step with {count} values" for count in range(3)]
     wanted += ["no origin", "several origins", "a check out of reach", "a cycle", "a forged value"]
     wanted += ["an idle check alone", "an idle check among errors"]
-    wanted += ["no from a check", "no from an early check", "no from a need", "no in a tuple"]
+    for source in ["a check", "an early check", "a need"]:
+        wanted += [f"no from {source}", f"no in a tuple from {source}"]
     assert all(seen[outcome] >= 100 for outcome in wanted), seen
