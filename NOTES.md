@@ -16,7 +16,7 @@ None.
 5. A group's checks run before the handler of every route inside it, however deeply it's nested.
 6. The printed code does what the trace says it will.
 7. No step is given a parameter under a name that some step in my file provides.
-8. No handler runs after a check on its route has returned None or False as its one value.
+8. No handler runs after a check on its route has provided None or False, as any of its values.
 9. No parameter's value, cut at its slashes, has a `.` or `..` piece.
 10. A path value, cut at its slashes, is exactly the request's remaining segments. So it never
     starts with a slash, and has no empty piece.

@@ -147,10 +147,18 @@ the path as it was sent, still percent-encoded. It returns what the handler does
 values. **To refuse a request, it raises an exception.** A name that's a Python keyword gets a
 trailing underscore, and so does one like `class_`, which would then clash.
 
-If a check on the route, its own or a group's, names a step that provides one value, and the step
-returns None or False, TypeError is raised and nothing more runs. That holds even if it runs early,
-for another step's need. `0`, `""` and `[]` pass. So do None and False on a route that only needs
-the value, so that a user can be optional.
+If a check on the route, its own or a group's, names a step, and **any value that the step provides
+is None or False,** TypeError is raised and nothing more runs. That holds even if it runs early, for
+another step's need. So `("ann", None)` is refused from a step that provides two values. Any other
+value passes, such as `0`, `""` or a single value that's itself `(None,)`.
+
+None and False pass on a route that only needs the step's values. So to keep a value optional beside
+a check, have a step that isn't checked provide it. Here `team` may be None, and `user` may not:
+
+    step read_session  provides account, team
+    step sign_in       needs account  provides user
+
+    GET / -> page  needs user, team  check sign_in
 
 ## What's proved, and what isn't
 
@@ -212,6 +220,6 @@ These are only tested:
 
 The printed code checks what each step returns, on every call. It has to be None if the step
 provides nothing, a tuple if it provides several values, and never an awaitable or a generator.
-Otherwise TypeError is raised, and the handler doesn't run. That a check's one value isn't None or
-False is also checked on every call. But the members of a tuple aren't judged, and **a step under
-`@contextmanager` that provides one value counts as having run,** although its body hasn't.
+Otherwise TypeError is raised, and the handler doesn't run. That none of a check's values is None or
+False is also checked on every call. But a tuple's members aren't otherwise judged, and **a step
+under `@contextmanager` that provides one value counts as having run,** although its body hasn't.

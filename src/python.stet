@@ -169,6 +169,11 @@ fn write_endpoint(edit code: Text, route: Route, calls: [Call], steps: [Step], c
       1 => "    {targets} = _expect_value({made})\n"
       else => "    {targets} = _expect_tuple({made})\n"
     })
+
+    // Several values are judged once they're unpacked, so they're just those that are passed on.
+    if step.provides.size > 1 and checked.has(step.name) {
+      code.add("    _expect_approvals({targets})\n")
+    }
   }
 
   code.add("    return {call(route.handler, none, route.needs)}\n")

@@ -73,6 +73,21 @@ test "a path parameter is tried last, and then asks whether a group keeps the pa
     """
 }
 
+test "a step's values are judged just on the routes that check it" {
+  code = module_for(compiler.compile_text("""
+    step sign_in provides user, session
+    GET /a -> show needs user
+    GET /b -> show check sign_in
+    """))
+
+  expect code.count("    _expect_approvals(user, session)\n") == 1
+  expect code.trim_end().lines().last_items(3) == [
+    "    user, session = _expect_tuple(app.sign_in(request))",
+    "    _expect_approvals(user, session)",
+    "    return app.show(request)",
+  ]
+}
+
 test "a word is passed as text, after the request and before the step's needs" {
   code = module_for(compiler.compile_text("""
     step limit(id) needs id

@@ -111,11 +111,21 @@ def _expect_value(result):
     return result
 
 
+_SAID_NO = "a check's value can't be None or False: it has to raise to refuse"
+
+
 def _expect_approval(result):
     # A check that returns None or False as its one value is saying no. 0, "" and [] are values.
     if result is None or result is False:
-        raise TypeError("a check's value can't be None or False: it has to raise to refuse")
+        raise TypeError(_SAID_NO)
     return _expect_value(result)
+
+
+def _expect_approvals(*values):
+    # So is one that provides either among several values.
+    for value in values:
+        if value is None or value is False:
+            raise TypeError(_SAID_NO)
 
 
 def _expect_tuple(result):

@@ -130,6 +130,8 @@ dispatch = compiled("step sign_in provides user, session\nGET / -> page check si
 for answer in [(None, None), ("ann", None), (False, "s")]:
     app = SimpleNamespace(sign_in=lambda _: answer, page=lambda _: "secret")
     assert type(failure_of(dispatch, app, "GET", "/")) is TypeError, answer
+for answer in [(0, ""), ((None,), [False]), ("ann", refuse_lazily(None))]:
+    assert dispatch(app, "GET", "/") == "secret", answer
 
 # A user is optional on a route that only needs one, but the step still has to be a plain function.
 dispatch = compiled("""
@@ -144,6 +146,18 @@ for guest in (None, False):
 for step in not_plain:
     app.sign_in = step
     assert type(failure_of(dispatch, app, "GET", "/")) is TypeError, step
+
+# README.md's way to keep a value optional beside a check.
+dispatch = compiled("""
+    step read_session provides account, team
+    step sign_in      needs account  provides user
+    GET / -> page     needs user, team  check sign_in
+""")
+app = SimpleNamespace(sign_in=lambda _, account: account, page=lambda _, *values: values)
+app.read_session = lambda _: ("ann", None)
+assert dispatch(app, "GET", "/") == ("ann", None)
+app.read_session = lambda _: (None, None)
+assert type(failure_of(dispatch, app, "GET", "/")) is TypeError
 
 # Whatever a step returns, the handler gets just the values that README.md says it stands for, or
 # doesn't run: nothing for None, one value but None as it is, and several from a tuple of that many.
