@@ -1,17 +1,18 @@
 #!/usr/bin/env python3
 """Runs files that are far wider or deeper than a real app's through each of $PROGRAM's commands."""
+import itertools
 import os
 import subprocess
 import time
 
 
-def run(name, lines, request, handler, step_count):
+def run(name, lines, request, handler, step_count, seconds=120):
     with open("app.routes", "w") as file:
         file.write("\n".join(lines))
     for command in (["list"], ["code"], ["trace", *request.split()]):
         started = time.monotonic()
         arguments = [os.environ["PROGRAM"], command[0], "app.routes", *command[1:]]
-        output = subprocess.check_output(arguments, text=True, timeout=120)
+        output = subprocess.check_output(arguments, text=True, timeout=seconds)
         print(f"{name}, {command[0]}: {time.monotonic() - started:.2f} s, {len(output)} characters")
         assert handler in output, (name, command[0])
         assert len(output) < 20 * os.path.getsize("app.routes"), (name, command[0])
@@ -45,6 +46,11 @@ run("a chain of 100,001 steps", chain, "GET /", "last", 100_001)
 grid = [f"GET /r{n}/{{c:text}} -> row\nGET /{{r:text}}/c{n} -> column" for n in range(300)]
 grid += [f"GET /r{row}/c{column} -> cell" for row in range(300) for column in range(300)]
 run("90,000 settled ties", grid, "GET /r299/c299", "cell", 0)
+
+# Each filter is a value or `all`, so nearly every pair of routes is crossed, and settled by a third.
+filters = [(f"{{f{n}:text}}", "all") for n in range(11)]
+cars = [f"GET /cars/{'/'.join(parts)} -> search" for parts in itertools.product(*filters)]
+run("11 filters", cars, "GET /cars" + "/all" * 11, "search", 0, seconds=30)
 
 # Each group serves its own files, and keeps its paths from the fallback page.
 files = ["GET /{page:path} -> fallback"]
