@@ -216,6 +216,8 @@ These are only tested:
 - That the commands finish without a panic. 100,000 routes take about a second, unless thousands of
   literals stand where thousands of other routes have a parameter. The search for ties is then
   quadratic: 5,000 pages at both `/page` and `/{lang:text}/page` take 0.3 s, and 50,000 take 30 s.
+  It's quadratic too if nearly all routes cross: every combination of 11 filters, each a parameter
+  or `all`, makes 2,048 routes and takes 2 s, and 12 filters take 8 s.
   A path parameter at each of 1,000 depths of one path takes 5 s, and that grows as the cube.
 
 The printed code checks what each step returns, on every call. It has to be None if the step

@@ -68,7 +68,9 @@ fn is_tie(tree: Tree, a: [Segment], b: [Segment]) -> Bool {
   claim result or is_settled(tree.patterns, a, b)
 
   if beats(a, b) or beats(b, a) or not overlaps(a, b) { return false }
-  not tree.candidates(intersection(a, b)).any(third => settles(tree.patterns[third], a, b))
+
+  // A pattern that settles them has a literal just where either of them has one.
+  not tree.along(intersection(a, b)).any(third => settles(tree.patterns[third], a, b))
 }
 
 // The id of the pattern that wins the path, or none if no pattern matches it.

@@ -206,6 +206,19 @@ fn Tree.ends_below(self, starts: [Size], start_depth: Size) -> List<Size> {
   ids
 }
 
+// The ids of the patterns that take this one's branches, to its end or to a path parameter of their
+// own. Unlike `candidates`, this follows one line of nodes, however many literals are beside it.
+pub fn Tree.along(self, query: [Segment]) -> List<Size> {
+  var at = root, ids = List<Size>()
+  for segment in query {
+    if @nodes[at].rest is some(rest) { ids.extend(@nodes[rest].ends) }
+    at = @nodes[at].child(segment) else return ids
+  }
+
+  if not is_open(query) { ids.extend(@nodes[at].ends) }
+  ids
+}
+
 // The children that a segment can lead to.
 inline fn Node.branches(self, segment: Segment) -> List<Size> {
   claim every other: Segment {

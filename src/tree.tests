@@ -39,3 +39,16 @@ test "a path parameter lines up with any longer pattern, and is the last to be t
   expect tree.candidates([:literal("teams"), :parameter(:path)]) == [4, 5]
   expect tree.candidates([:parameter(:path)]).sorted() == [1, 2, 3, 4, 5, 6]
 }
+
+test "a pattern's own branches lead to no other literal, and past each path parameter" {
+  var tree = sample()
+  expect tree.along([]) == [0]
+  expect tree.along([:literal("users"), :parameter(:text)]) == [1, 3]
+  expect tree.along([:literal("users"), :literal("feed")]) == []
+
+  expect tree.add([:parameter(:path)]) == 5
+  expect tree.add([:literal("users"), :parameter(:path)]) == 6
+  expect tree.along([:literal("users"), :literal("me")]) == [5, 6, 2]
+  expect tree.along([:literal("users"), :parameter(:path)]) == [5, 6]
+  expect tree.along([:literal("teams"), :parameter(:text)]) == [5]
+}
