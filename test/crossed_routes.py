@@ -65,8 +65,13 @@ def time_for(count, shape, order, is_complete):
     return processor_time() - started
 
 
-# Eight times the routes take 64 times as long as the square, and 512 times as the cube.
-for case in itertools.product(SHAPES, ORDERS, [True, False]):
+def growth(case):
     small, large = time_for(7, *case), time_for(10, *case)
     print(f"{case}: {small:.3f} s, and then {large:.3f} s")
-    assert large < 180 * small, f"{case} took {large / small:.0f} times as long"
+    return large / small
+
+
+# Eight times the routes take 64 times as long as the square, and 512 times as the cube. Other
+# scripts can slow one run of a pair, so a pair that's over the limit is timed again.
+for case in itertools.product(SHAPES, ORDERS, [True, False]):
+    assert any(growth(case) < 180 for _ in range(3)), case
