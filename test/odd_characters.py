@@ -113,6 +113,39 @@ for code in sorted(escaped - set(b"\t\n")):
             wrong.append(routes)
 assert len(escaped) > 100_000 and not wrong, f"{len(wrong)} weren't reported: {wrong[:5]!a}"
 
+
+def as_shown(text):
+    return "".join(f"\\U{ord(char):08x}" if ord(char) in escaped else char for char in text)
+
+
+# Wherever a request is shown, just the characters that a value escapes are escaped. The blanks that
+# split a line of input can only be given in arguments.
+unbroken = "".join(char for char in CHARACTERS if char not in " \t\n\f\r")
+runs = [unbroken[at : at + 500] for at in range(0, len(unbroken), 500)]
+lines = [f"G{run} /{run}" for run in runs]
+traces = routec("trace", ROUTES, stdin="\n".join(lines)).stdout.split("\n\n")
+for request in requests:
+    lines.append(" ".join(request))
+    traces.append(routec("trace", ROUTES, *request).stdout)
+for line, trace in zip(lines, traces, strict=True):
+    assert trace.startswith(f"{as_shown(line)} -> "), f"{line!a:.40} is shown as {trace!a:.40}"
+
+for text, error in [
+    (unbroken, routec("trace", ROUTES, stdin=unbroken)),
+    ("a b \t\n\f\r", routec("trace", ROUTES, "a", "b", "\t\n\f\r")),
+]:
+    expected = f'routec: expected a method and a path, but found "{as_shown(text)}"\n'
+    assert (error.returncode, error.stderr) == (2, expected), f"{error.stderr!a:.100}"
+
+# Nor does a syntax error hide one, wherever it is in the line.
+wrong = []
+for line in ["step a(b) needs c", "check a(b), c", "group /a {", "GET /a/{b:int} -> c check d", "}"]:
+    for char, at in itertools.product("\ufeff\u200b\xa0\ufe0f", range(len(line) + 1)):
+        error = routec("list", f"\n{line[:at]}{char}{line[at:]}").stderr
+        if not error.startswith("app.routes:2: error: ") or char in error:
+            wrong.append(error)
+assert not wrong, f"{len(wrong)} errors hide a character: {wrong[:3]!a}"
+
 # However its dots and slashes are spelled, a value with a . or .. piece gets 400, from both the
 # trace and the printed code. Any other with a slash gets 404, and the rest reach the handler.
 MEANINGS = {
