@@ -46,6 +46,9 @@ None.
 - `trace` takes a method and a path in two arguments exactly as they are, spaces and all. A line of
   input, or a single argument, is split at its spaces. A request that isn't UTF-8 exits with 2.
 - A trace quotes a text or path value as Python would read it, escaping each unseen character.
+- The error about a request that isn't a method and a path shows it in quotes, as a trace's first
+  line would, if it has an unseen character. A syntax error escapes those in what it found, too.
+- A byte order mark is dropped at the very start of the routes file or of input, and nowhere else.
 - A trace's `stops` row names the route that its `matches` row would have: the one with the
   request's method, or else the first with that path. If several groups keep the path, it names the
   first in the file.

@@ -6,6 +6,7 @@ import ./compiler { Program }
 import ./listing
 import ./python
 import ./source { Problem, Rejected }
+import ./target
 import ./tracer { BadRequestLine, Request }
 
 // Compiles nested routes into one matching tree, and a sequence of steps for each endpoint.
@@ -51,10 +52,18 @@ fn read_requests(words: [Text]) -> List<Request> {
     if words.is_empty() { return tracer.parse_requests(read_input()) }
     [tracer.parse_arguments(words.map(word => as_typed(word)))]
   } catch BadRequestLine(e) {
-    fail Exit {
-      code: io.report(exit_bad_input, "routec: expected a method and a path, but found {e.text}"),
-    }
+    fail Exit { code: io.report(exit_bad_input, not_a_request(e.text)) }
   }
+}
+
+// A LogLine's own quoting would miss most unseen characters, and escape an escape's backslash.
+fn not_a_request(text: Str) -> LogLine {
+  shown = target.escape_unseen(text)
+  if shown == text {
+    return "routec: expected a method and a path, but found {text}"
+  }
+
+  system.unquoted_line("routec: expected a method and a path, but found \"{shown}\"")
 }
 
 // In an argument, bytes that aren't UTF-8 have been swapped for characters that stand for them.

@@ -58,6 +58,11 @@ test "a malformed statement is reported with its line" {
   expect problem_in("GET /a\rb -> c") == "1: this line has a control character, U+000D"
 }
 
+test "a syntax error escapes an unseen character" {
+  expect problem_in("\n\u{feff}GET /a -> b")
+    == "2: expected group, step, check, } or a method such as GET, but found `\\U0000feffGET`"
+}
+
 test "a name in brackets says that a step takes a word" {
   file = parse("step a(a) needs a\nstep b(needs)\nstep c")
   expect file.steps.map(step => step.takes_word) == [true, true, false]
@@ -79,10 +84,11 @@ test "a check keeps its word as it's written" {
 test "a malformed word is a syntax error" {
   start = each("check", "GET / -> h check b,")
   wanted = "1: expected a word (ASCII letters, digits, _ - . or :) in brackets"
-  for brackets in ["()", "( x)", "(x )", "(x\t)", "(x,y)", "(b/read)", "(é)", `("x")`, "(x", "("] {
+  for brackets in ["()", "( x)", "(x )", "(x,y)", "(b/read)", "(é)", `("x")`, "(x", "("] {
     expect problem_in("{start} a{brackets}") == "{wanted}, but found `{brackets}`"
   }
 
+  expect problem_in("{start} a(x\t)") == "{wanted}, but found `(x\\U00000009)`"
   expect problem_in("{start} a(x#y)") == "{wanted}, but found `(x`"
   expect problem_in("{start} a (x)") == "1: expected the end of the line, but found `(x)`"
   expect problem_in("{start} a(x)(y)") == "1: expected the end of the line, but found `(y)`"

@@ -5,6 +5,7 @@ import ./pattern { is_open }
 import ./plan { Call, checks_on }
 import ./router { Router }
 import ./source { Check, Parameter, Route, Step, Word }
+import ./target
 import ./tree
 
 // The part that's the same for every routes file.
@@ -232,7 +233,7 @@ pub fn string_literal(text: Str, keeps: fn(Char) -> Bool) -> Text {
     } else if keeps(char) {
       literal.push_char(char)
     } else {
-      literal.add("\\U{Int(char).hex(8)}")
+      literal.add(target.escape(char))
     }
   }
 

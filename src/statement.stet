@@ -208,6 +208,6 @@ fn next_word(edit input: Scanner) -> Str {
 fn listed_twice(item: Str) -> Mistake { Mistake { message: "{item} is listed twice" } }
 
 fn expected(what: Str, found: Str) -> Mistake {
-  shown = if found.is_empty() { "nothing" } else { "`{found}`" }
+  shown = if found.is_empty() { "nothing" } else { "`{target.escape_unseen(found)}`" }
   Mistake { message: "expected {what}, but found {shown}" }
 }

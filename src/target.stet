@@ -30,6 +30,19 @@ pub fn is_unseen(c: Char) -> Bool {
   not unicode.is_printable(c) or unicode.is_default_ignorable(c)
 }
 
+// A character as Python escapes it.
+pub fn escape(c: Char) -> Text { "\\U{Int(c).hex(8)}" }
+
+// The text as it was typed, but with each unseen character escaped.
+pub fn escape_unseen(text: Str) -> Text {
+  var shown = ""
+  for c in text.chars {
+    if is_unseen(c) { shown.add(escape(c)) } else { shown.push_char(c) }
+  }
+
+  shown
+}
+
 test "a target is split, and then decoded" {
   expect segments("/") == []
   expect segments("/?a=/b") == []

@@ -1,5 +1,4 @@
 // The output of `routec trace`: where a sample request goes, and why.
-import printf
 import unicode
 import ./compiler { Program }
 import ./pattern { Segment, exactly, has_literals_of, segment_at }
@@ -45,8 +44,8 @@ pub fn parse_arguments(arguments: [Text]) -> Request {
 
 pub fn explain(program: Program, request: Request) -> Text {
   Trace { verdict, paths, calls } = follow(program, request)
-  headline = printf.replace_control_chars("{request.method} {request.target} -> {verdict}")
-  "{headline}\n{format_rows(paths)}{format_rows(calls)}"
+  typed = target.escape_unseen("{request.method} {request.target}")
+  "{typed} -> {verdict}\n{format_rows(paths)}{format_rows(calls)}"
 }
 
 fn format_rows(rows: [Row]) -> Text {
