@@ -173,7 +173,7 @@ These are proved for any file that's accepted:
 - **Nesting.** No route or step is lost or made up. A route's path is that of each group around it,
   and then its own. It gets the checks, and can use the steps, of just those groups.
 - **Matching.** A request only reaches a route that has its method and matches its whole path.
-  No parameter, of any type, takes a segment that holds a slash.
+  None of that route's parameters, of any type, takes a segment that holds a slash.
 - **Ranking.** Of the routes' paths that match a request, one always wins, so no tie is accepted.
   It has a literal wherever the others do. Against each, it also has an extra literal, or else
   leaves less to a path parameter. The route with that path and the request's method gets the
