@@ -467,6 +467,33 @@ test "a literal with an escaped slash doesn't tie with text" with scenarios {
   })
 }
 
+test "a page with ten filters is traced in full" with scenarios {
+  set_time_limit(120s)
+  var paths: List<Text> = ["/cars"]
+  for n in 0..10 {
+    paths = paths.flat_map(path => List.filled_by(2, is_all => {
+      if is_all == 1 { "{path}/all" } else { "{path}/\{f{n}:text}" }
+    }))
+  }
+
+  var values = ""
+  for n, value in "abcdefghi".char_list() { values.add("  param    f{n}      = \"{value}\"\n") }
+  stdout = """
+    GET /cars/a/b/c/d/e/f/g/h/i/j -> search
+      matches  {paths[0]}  line 1
+    {values}  param    f9      = "j"
+      handler  search
+
+    GET /cars/a/b/c/d/e/f/g/h/i/all -> search
+      matches  {paths[1]}        line 2
+      beats    {paths[0]}  line 1: a literal beats a parameter
+    {values}  handler  search
+
+    """
+
+  expect_traces(paths.map(path => "GET {path} -> search").join("\n"), stdout)
+}
+
 test "an open path parameter doesn't serve what lies under a group" with scenarios {
   routes = """
     step require_owner
