@@ -168,13 +168,10 @@ fn write_endpoint(edit code: Text, route: Route, calls: [Call], steps: [Step], c
       0 => "    _expect_none({made})\n"
       1 if checked.has(step.name) => "    {targets} = _expect_approval({made})\n"
       1 => "    {targets} = _expect_value({made})\n"
+      _ if checked.has(step.name) =>
+        "    {targets} = _expect_tuple({made})\n    _expect_approvals({targets})\n"
       else => "    {targets} = _expect_tuple({made})\n"
     })
-
-    // Several values are judged once they're unpacked, so they're just those that are passed on.
-    if step.provides.size > 1 and checked.has(step.name) {
-      code.add("    _expect_approvals({targets})\n")
-    }
   }
 
   code.add("    return {call(route.handler, none, route.needs)}\n")

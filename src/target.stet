@@ -27,7 +27,7 @@ pub fn decode_segment(written: Str) -> Text {
 
 // A trace escapes these characters, and a literal can only hold them percent-encoded.
 pub fn is_unseen(c: Char) -> Bool {
-  not unicode.is_printable(c) or unicode.is_default_ignorable(c)
+  c is not ' '..='~' and (not unicode.is_printable(c) or unicode.is_default_ignorable(c))
 }
 
 // A character as Python escapes it.
