@@ -45,10 +45,10 @@ a wrong command line or unreadable input, and 3 if output was lost.
   A `check` line with no route to cover, at any depth, is an error. An empty group is fine.
 - **Parameters** fill a whole segment: `{id:int}` (64 bits, with no `+` or leading zeros),
   `{key:uuid}` (lower-case) or `{name:text}` (not empty, and with no slash once it's decoded).
-  `{file:path}` takes the rest. So `/files/private%2Ftax.pdf` misses `/files/{name:text}`, and only a
-  literal that's written with `%2F` matches such a segment. A request gets 400 if a decoded segment,
-  cut at its slashes, has a `.` or `..` piece. But **a value still isn't a safe file name,** since
-  it can hold backslashes and control characters.
+  `{file:path}` takes the rest. So `/files/private%2Ftax.pdf` misses `/files/{name:text}`, and only
+  a literal that's written with `%2F` matches such a segment. A request gets 400 if a decoded
+  segment, cut at its slashes, has a `.` or `..` piece. But **a value still isn't a safe file
+  name,** since it can hold backslashes and control characters.
 - **Each need** comes from a parameter of that name, or from one step. A step that's declared in a
   group is only available there, so two groups can provide `user` in different ways.
 - **Order.** Checks run from the outermost group inward, then the route's own, and then whatever else
@@ -132,9 +132,9 @@ So the fallback page doesn't answer a mistyped call:
 There are three limits:
 - **A path value can still hold backslashes and control characters.** It never starts with a slash,
   and has no empty, `.` or `..` piece, but `..%5Csecret` arrives as `..\secret`.
-- **A group doesn't keep its path in other capitals.** `/files/PRIVATE/tax.pdf` isn't under a checked
-  `group /files/private`, so an open `/files/{name:path}` gets `PRIVATE/tax.pdf`. On a disk that
-  ignores case, that names the guarded file.
+- **A group doesn't keep its path in other capitals.** `/files/PRIVATE/tax.pdf` isn't under a
+  checked `group /files/private`, so an open `/files/{name:path}` gets `PRIVATE/tax.pdf`. On a disk
+  that ignores case, that names the guarded file.
 - **A group doesn't keep a path that misses its types.** `group /files/by_id/{id:int}` keeps
   `/files/by_id/7/a` from `/files/{name:path}`, but not `/files/by_id/seven/a` or
   `/files/by_id/07/a`. To keep those too, put it inside a `group /files/by_id`.

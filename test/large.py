@@ -47,7 +47,7 @@ grid = [f"GET /r{n}/{{c:text}} -> row\nGET /{{r:text}}/c{n} -> column" for n in 
 grid += [f"GET /r{row}/c{column} -> cell" for row in range(300) for column in range(300)]
 run("90,000 settled ties", grid, "GET /r299/c299", "cell", 0)
 
-# Each filter is a value or `all`, so nearly every pair of routes is crossed, and settled by a third.
+# Each filter is a value or `all`, so nearly all pairs of routes cross, and a third settles each.
 filters = [(f"{{f{n}:text}}", "all") for n in range(11)]
 cars = [f"GET /cars/{'/'.join(parts)} -> search" for parts in itertools.product(*filters)]
 run("11 filters", cars, "GET /cars" + "/all" * 11, "search", 0, seconds=30)

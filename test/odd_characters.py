@@ -139,7 +139,8 @@ for text, error in [
 
 # Nor does a syntax error hide one, wherever it is in the line.
 wrong = []
-for line in ["step a(b) needs c", "check a(b), c", "group /a {", "GET /a/{b:int} -> c check d", "}"]:
+lines = ["step a(b) needs c", "check a(b), c", "group /a {", "GET /a/{b:int} -> c check d", "}"]
+for line in lines:
     for char, at in itertools.product("\ufeff\u200b\xa0\ufe0f", range(len(line) + 1)):
         error = routec("list", f"\n{line[:at]}{char}{line[at:]}").stderr
         if not error.startswith("app.routes:2: error: ") or char in error:
