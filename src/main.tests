@@ -6,10 +6,32 @@ fn with_routes(routes: Str, scene: fn()) {
   scenarios.run(main, autostart: false, files: [("app", routes)], scene)
 }
 
-test "list shows each endpoint's whole path" with scenarios {
-  with_routes("group /a \{\nGET / -> one\nPOST /b -> two\n}", () => {
-    expect run_command("list app") == CommandResult { stdout: "GET   /a    one\nPOST  /a/b  two\n" }
+// Expects `list` to print just this, with no warning.
+fn expect_listing(routes: Str, stdout: Str) {
+  with_routes(routes, () => { expect run_command("list app") == CommandResult { stdout } })
+}
+
+// Expects every command to exit with 1, and to print just this one error.
+fn expect_error(routes: Str, line: Int, message: Str) {
+  stderr = "app:{line}: error: {message}\n"
+  with_routes(routes, () => {
+    for command in ["list app", "code app", "trace app"] {
+      expect run_command(command) == CommandResult { exit_code: 1, stderr }
+    }
   })
+}
+
+// Traces the request that each of the output's headlines starts with.
+fn expect_traces(routes: Str, stdout: Str) {
+  input = stdout.split_text("\n\n").map(one => one.cut_text(" -> ").0).join("\n")
+  with_routes(routes, () => {
+    expect run_command("trace app", input: input) == CommandResult { stdout }
+  })
+}
+
+test "list shows each endpoint's whole path" with scenarios {
+  routes = "group /a \{\nGET / -> one\nPOST /b -> two\n}"
+  expect_listing(routes, "GET   /a    one\nPOST  /a/b  two\n")
 }
 
 test "a group's check guards all that's inside it, and nothing else" with scenarios {
@@ -26,7 +48,7 @@ test "a group's check guards all that's inside it, and nothing else" with scenar
     """
 
   stdout = "GET  /admin/a/b    sign_in -> admin -> deep\nGET  /admin/login  login\n"
-  with_routes(routes, () => { expect run_command("list app") == CommandResult { stdout } })
+  expect_listing(routes, stdout)
 }
 
 test "the URL can't say who's signed in" with scenarios {
@@ -40,14 +62,12 @@ test "the URL can't say who's signed in" with scenarios {
     GET /profiles/\{user:text} -> edit_profile check require_admin
     """
 
-  stderr = `app:7: error: in GET /profiles/{user:text}, require_admin needs user, but `
-    + "it would come from the path, although sign_in (line 3) provides it. Rename the parameter\n"
-  with_routes(routes, () => {
-    expect run_command("list app") == CommandResult { exit_code: 1, stderr }
-  })
+  message = `in GET /profiles/{user:text}, require_admin needs user, but `
+    + "it would come from the path, although sign_in (line 3) provides it. Rename the parameter"
+  expect_error(routes, 7, message)
 }
 
-test "nor can a group's parameter, for a step that the handler only depends on" with scenarios {
+test "a group's parameter can't say who's signed in, even to an unchecked step" with scenarios {
   routes = """
     step load_inbox needs user provides inbox
     step count_unread needs inbox provides unread
@@ -60,11 +80,9 @@ test "nor can a group's parameter, for a step that the handler only depends on" 
     }
     """
 
-  stderr = `app:4: error: in GET /people/{user:int}/unread, load_inbox needs user, but `
-    + "it would come from the path, although token_user (line 7) provides it. Rename the parameter\n"
-  with_routes(routes, () => {
-    expect run_command("code app") == CommandResult { exit_code: 1, stderr }
-  })
+  message = `in GET /people/{user:int}/unread, load_inbox needs user, but `
+    + "it would come from the path, although token_user (line 7) provides it. Rename the parameter"
+  expect_error(routes, 4, message)
 }
 
 test "a check with no route in its group is an error" with scenarios {
@@ -79,20 +97,16 @@ test "a check with no route in its group is an error" with scenarios {
     GET /stats -> stats check require_admin
     """
 
-  stderr = "app:3: error: this check guards nothing, since there's no route in its group\n"
-  with_routes(routes, () => {
-    expect run_command("list app") == CommandResult { exit_code: 1, stderr }
-  })
+  expect_error(routes, 3, "this check guards nothing, since there's no route in its group")
 }
 
-test "a file with no routes can have an empty group, but not a check" with scenarios {
-  with_routes("group /later \{\n}", () => {
-    expect run_command("list app") == CommandResult {}
+test "a file with no routes can have an empty group" with scenarios {
+  expect_listing("group /later \{\n}", "")
+}
 
-    write_file("app", "step a\ncheck a")
-    stderr = "app:2: error: this check guards nothing, since there's no route in the file\n"
-    expect run_command("list app") == CommandResult { exit_code: 1, stderr }
-  })
+test "a file with no routes can't have a check" with scenarios {
+  message = "this check guards nothing, since there's no route in the file"
+  expect_error("step a\ncheck a", 2, message)
 }
 
 test "idle checks and forged values are reported with the others, in line order" with scenarios {
@@ -154,7 +168,7 @@ test "trace takes a request from its arguments, or several from its input" with 
   })
 }
 
-test "dots can't hide behind an escaped slash" with scenarios {
+test "dots can't hide behind an escaped slash in a request" with scenarios {
   malformed = "400 malformed path\n  because  a segment can't be . or ..\n"
   with_routes(`GET /files/{name:text} -> file needs name`, () => {
     for path in ["/files/..%2F..%2Fetc", "/files/a%2f%2e", "/nowhere/a%2F..%2Fb"] {
@@ -164,7 +178,7 @@ test "dots can't hide behind an escaped slash" with scenarios {
   })
 }
 
-test "other dots are no reason for a 400" with scenarios {
+test "dots that aren't a whole piece of the decoded path don't get 400" with scenarios {
   stdout = """
     GET /files/a..%2F.b%2F... -> 404 unknown path
       misses   /files/\{name:text}  line 1: "a../.b/..." holds a slash
@@ -182,11 +196,9 @@ test "other dots are no reason for a 400" with scenarios {
   expect_traces(`GET /files/{name:text} -> file needs name`, stdout)
 }
 
-test "dots can't hide in a literal either" with scenarios {
-  with_routes("GET /a%2Fb -> fine\n{each("GET /a%2F.. -> never", "group /.%2Fa \{\n}")}", () => {
-    stderr = "app:2: error: a segment can't be . or ..\n"
-    expect run_command("list app") == CommandResult { exit_code: 1, stderr }
-  })
+test "dots can't hide behind an escaped slash in a route's literal" with scenarios {
+  routes = "GET /a%2Fb -> fine\n{each("GET /a%2F.. -> never", "group /.%2Fa \{\n}")}"
+  expect_error(routes, 2, "a segment can't be . or ..")
 }
 
 test "an unseen character can't turn a guarded path into another" with scenarios {
@@ -196,11 +208,8 @@ test "an unseen character can't turn a guarded path into another" with scenarios
     GET /\{page:text} -> show_page
     """
 
-  stderr =
-    "app:2: error: this path has an unseen character, U+200B. Remove it, or percent-encode it\n"
-  with_routes(routes, () => {
-    expect run_command("list app") == CommandResult { exit_code: 1, stderr }
-  })
+  message = "this path has an unseen character, U+200B. Remove it, or percent-encode it"
+  expect_error(routes, 2, message)
 }
 
 test "a trace's first line escapes what can't be seen, and nothing else" with scenarios {
@@ -273,7 +282,7 @@ test "what only resembles a way past a check is accepted" with scenarios {
 
     """
 
-  with_routes(routes, () => { expect run_command("list app") == CommandResult { stdout } })
+  expect_listing(routes, stdout)
 }
 
 const drives = """
@@ -297,7 +306,7 @@ test "list shows a path parameter as it's written" with scenarios {
 
     """
 
-  with_routes(drives, () => { expect run_command("list app") == CommandResult { stdout } })
+  expect_listing(drives, stdout)
 }
 
 test "a route can't add to a group's path parameter" with scenarios {
@@ -308,18 +317,7 @@ test "a route can't add to a group's path parameter" with scenarios {
     }
     """
 
-  stderr = "app:3: error: history can't follow a path parameter, which takes the rest of the path\n"
-  with_routes(routes, () => {
-    expect run_command("list app") == CommandResult { exit_code: 1, stderr }
-  })
-}
-
-// Traces the request that each of the output's headlines starts with.
-fn expect_traces(routes: Str, stdout: Str) {
-  input = stdout.split_text("\n\n").map(one => one.cut_text(" -> ").0).join("\n")
-  with_routes(routes, () => {
-    expect run_command("trace app", input: input) == CommandResult { stdout }
-  })
+  expect_error(routes, 3, "history can't follow a path parameter, which takes the rest of the path")
 }
 
 test "a trace shows a path value, or the first segment that it refuses" with scenarios {
@@ -461,10 +459,8 @@ test "a path parameter can settle a tie between texts, and an int can't" with sc
 }
 
 test "a literal with an escaped slash doesn't tie with text" with scenarios {
-  stdout = "GET  /a%2Fb/\{x:text}  one\nGET  /\{x:text}/c      two\n"
-  with_routes("GET /a%2Fb/\{x:text} -> one\nGET /\{x:text}/c -> two\n", () => {
-    expect run_command("list app") == CommandResult { stdout }
-  })
+  routes = "GET /a%2Fb/\{x:text} -> one\nGET /\{x:text}/c -> two\n"
+  expect_listing(routes, "GET  /a%2Fb/\{x:text}  one\nGET  /\{x:text}/c      two\n")
 }
 
 test "a page with ten filters is traced in full" with scenarios {
@@ -704,7 +700,7 @@ test "list shows each check's word" with scenarios {
 
     """
 
-  with_routes(billing, () => { expect run_command("list app") == CommandResult { stdout } })
+  expect_listing(billing, stdout)
 }
 
 test "a trace shows a word in its step's row, and nowhere else" with scenarios {
@@ -791,18 +787,13 @@ test "a check has to give a word to a step that takes one" with scenarios {
     }
     """
 
-  stderr =
-    "app:4: error: require_scope (line 1) takes a word in brackets, but this check gives it none\n"
-  with_routes(routes, () => {
-    expect run_command("list app") == CommandResult { exit_code: 1, stderr }
-  })
+  message = "require_scope (line 1) takes a word in brackets, but this check gives it none"
+  expect_error(routes, 4, message)
 }
 
-test "and can't give one to a step that takes none" with scenarios {
-  with_routes("step csrf\nGET / -> home\nPOST /login -> login check csrf(strict)\n", () => {
-    stderr = "app:3: error: csrf (line 1) takes no word, but this check gives it one\n"
-    expect run_command("code app") == CommandResult { exit_code: 1, stderr }
-  })
+test "a check can't give a word to a step that takes none" with scenarios {
+  routes = "step csrf\nGET / -> home\nPOST /login -> login check csrf(strict)\n"
+  expect_error(routes, 3, "csrf (line 1) takes no word, but this check gives it one")
 }
 
 test "a word can't be empty, or hold a slash" with scenarios {
@@ -816,19 +807,17 @@ test "a word can't be empty, or hold a slash" with scenarios {
   )
 
   wanted = "a word (ASCII letters, digits, _ - . or :) in brackets"
-  stderr = "app:{line}: error: expected {wanted}, but found `({found})`\n"
-  with_routes("step require_scope(scope)\n{lines}\n", () => {
-    expect run_command("list app") == CommandResult { exit_code: 1, stderr }
-  })
+  message = "expected {wanted}, but found `({found})`"
+  expect_error("step require_scope(scope)\n{lines}\n", line, message)
 }
 
 test "a step that takes a word can't provide anything, used or not" with scenarios {
-  step = "step load_plan(tier) provides plan"
-  stderr = "app:2: error: load_plan takes a word, so it can't provide anything\n"
-  with_routes("GET / -> home{each("", " needs plan")}\n{step}\n", () => {
-    expect run_command("list app") == CommandResult { exit_code: 1, stderr }
+  routes = "GET / -> home{each("", " needs plan")}\nstep load_plan(tier) provides plan\n"
+  expect_error(routes, 2, "load_plan takes a word, so it can't provide anything")
+}
 
-    write_file("app", "GET / -> a check typo\n{step}\nGET / -> b")
+test "a step that takes a word and provides a value hides no other error" with scenarios {
+  with_routes("GET / -> a check typo\nstep load_plan(tier) provides plan\nGET / -> b", () => {
     errors = run_command("list app").stderr
     expect errors.lines().map(line => line.first_bytes(6)) == ["app:1:", "app:2:", "app:3:"]
   })
@@ -847,10 +836,7 @@ test "every command accepts the example" with scenarios {
 }
 
 test "a syntax error exits with 1" with scenarios {
-  with_routes("GET /a -> b\n}", () => {
-    stderr = "app:2: error: there's no group for this } to close\n"
-    expect run_command("list app") == CommandResult { exit_code: 1, stderr }
-  })
+  expect_error("GET /a -> b\n}", 2, "there's no group for this } to close")
 }
 
 test "a missing file or a wrong command line exits with 2" with scenarios {

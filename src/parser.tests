@@ -101,7 +101,7 @@ test "a check can't be lost in a comment that ends with a lone CR" {
   expect parse("# admins only\r\ncheck admin\n").groups[0].checks.size == 1
 }
 
-test "nor in one that ends with a Unicode line separator" {
+test "a check can't be lost in a comment that ends with a Unicode line separator" {
   expect problem_in("# admins only\u{2028}check admin\n") == "1: this line has a control character"
 }
 

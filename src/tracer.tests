@@ -47,7 +47,7 @@ test "an unknown path shows the routes that only missed by a type" {
     """
 }
 
-test "a malformed path is neither" {
+test "a malformed path shows what's wrong with it, and no routes" {
   expect traced("GET", "/api/users/..")
     == "GET /api/users/.. -> 400 malformed path\n  because  a segment can't be . or .."
 }
