@@ -2,17 +2,17 @@
 import server/scenarios { CommandResult, run_command, start_command, write_file }
 
 // Runs a test's commands on a machine where the file `app` holds these routes.
-fn with_routes(routes: Str, scene: fn()) {
+pub fn with_routes(routes: Str, scene: fn()) {
   scenarios.run(main, autostart: false, files: [("app", routes)], scene)
 }
 
 // Expects `list` to print just this, with no warning.
-fn expect_listing(routes: Str, stdout: Str) {
+pub fn expect_listing(routes: Str, stdout: Str) {
   with_routes(routes, () => { expect run_command("list app") == CommandResult { stdout } })
 }
 
 // Expects every command to exit with 1, and to print just this one error.
-fn expect_error(routes: Str, line: Int, message: Str) {
+pub fn expect_error(routes: Str, line: Int, message: Str) {
   stderr = "app:{line}: error: {message}\n"
   with_routes(routes, () => {
     for command in ["list app", "code app", "trace app"] {
@@ -22,7 +22,7 @@ fn expect_error(routes: Str, line: Int, message: Str) {
 }
 
 // Traces the request that each of the output's headlines starts with.
-fn expect_traces(routes: Str, stdout: Str) {
+pub fn expect_traces(routes: Str, stdout: Str) {
   input = stdout.split_text("\n\n").map(one => one.cut_text(" -> ").0).join("\n")
   with_routes(routes, () => {
     expect run_command("trace app", input: input) == CommandResult { stdout }
@@ -32,127 +32,6 @@ fn expect_traces(routes: Str, stdout: Str) {
 test "list shows each endpoint's whole path" with scenarios {
   routes = "group /a \{\nGET / -> one\nPOST /b -> two\n}"
   expect_listing(routes, "GET   /a    one\nPOST  /a/b  two\n")
-}
-
-test "a group's check guards all that's inside it, and nothing else" with scenarios {
-  routes = """
-    step admin needs user
-    step sign_in provides user
-    group /admin \{
-      group /a \{
-        GET /b -> deep
-      }
-      check admin
-    }
-    GET /admin/login -> login
-    """
-
-  stdout = "GET  /admin/a/b    sign_in -> admin -> deep\nGET  /admin/login  login\n"
-  expect_listing(routes, stdout)
-}
-
-test "the URL can't say who's signed in" with scenarios {
-  routes = """
-    step require_admin needs user
-    group /admin \{
-      step sign_in provides user
-      check require_admin
-      GET / -> admin_home
-    }
-    GET /profiles/\{user:text} -> edit_profile check require_admin
-    """
-
-  message = `in GET /profiles/{user:text}, require_admin needs user, but `
-    + "it would come from the path, although sign_in (line 3) provides it. Rename the parameter"
-  expect_error(routes, 7, message)
-}
-
-test "a group's parameter can't say who's signed in, even to an unchecked step" with scenarios {
-  routes = """
-    step load_inbox needs user provides inbox
-    step count_unread needs inbox provides unread
-    group /people/\{user:int} \{
-      GET /unread -> show_unread needs unread
-    }
-    group /hooks \{
-      step token_user provides user
-      POST /ping -> ping
-    }
-    """
-
-  message = `in GET /people/{user:int}/unread, load_inbox needs user, but `
-    + "it would come from the path, although token_user (line 7) provides it. Rename the parameter"
-  expect_error(routes, 4, message)
-}
-
-test "a check with no route in its group is an error" with scenarios {
-  routes = """
-    step require_admin
-    group /admin \{
-      check require_admin
-      group /reports \{
-      }
-    }
-    GET /admin/users -> list_users
-    GET /stats -> stats check require_admin
-    """
-
-  expect_error(routes, 3, "this check guards nothing, since there's no route in its group")
-}
-
-test "a file with no routes can have an empty group" with scenarios {
-  expect_listing("group /later \{\n}", "")
-}
-
-test "a file with no routes can't have a check" with scenarios {
-  message = "this check guards nothing, since there's no route in the file"
-  expect_error("step a\ncheck a", 2, message)
-}
-
-test "idle checks and forged values are reported with the others, in line order" with scenarios {
-  routes = """
-    step admin needs user
-    GET /\{user:text} -> a check admin
-    group \{
-      step sign_in provides user
-      check admin, admni
-    }
-    GET /\{name:text} -> b
-    """
-
-  idle = "app:5: error: this check guards nothing, since there's no route in its group"
-  with_routes(routes, () => {
-    errors = run_command("list app").stderr
-    expect errors.lines().map(line => line.first_bytes(6)) == ["app:2:", "app:5:", "app:7:"]
-    expect errors.lines()[1] == idle
-
-    // A repeated step name only hides what's wrong with a route's checks and needs.
-    write_file("app", "{routes}\nstep admin")
-    others = run_command("list app").stderr
-    expect others.lines().map(line => line.first_bytes(6)) == ["app:5:", "app:7:", "app:8:"]
-  })
-}
-
-test "each problem is reported once, in the file's order" with scenarios {
-  with_routes("GET /a -> a\nGET /a -> b\ncheck typo\nstep c\nGET /c -> c", () => {
-    stderr = """
-      app:2: error: GET /a matches the same requests as GET /a (line 1)
-      app:3: error: there's no step named typo
-      app:5: error: c is a step, so it can't be a handler too
-
-      """
-
-    expect run_command("list app") == CommandResult { exit_code: 1, stderr }
-  })
-}
-
-test "a step that never runs gets a warning" with scenarios {
-  with_routes("step admin\nGET / -> home", () => {
-    expect run_command("list app") == CommandResult {
-      stdout: "GET  /  home\n",
-      stderr: "app:1: warning: admin never runs, since no route checks it or needs what it provides\n",
-    }
-  })
 }
 
 test "trace takes a request from its arguments, or several from its input" with scenarios {
@@ -255,34 +134,6 @@ test "the error about a request escapes what can't be seen" with scenarios {
   with_routes("GET /health -> health", () => {
     expect run_command("trace app", input: "{line}\n") == CommandResult { exit_code: 2, stderr }
   })
-}
-
-test "what only resembles a way past a check is accepted" with scenarios {
-  routes = """
-    step load_post needs id provides post
-    group /admin \{
-      step sign_in provides user
-      group /users \{
-        GET / -> list_users
-      }
-      check sign_in
-    }
-    group /later \{
-    }
-    GET /p/\{user:text} -> profile needs user
-    GET /posts/\{id:int} -> show_post needs post
-    GET /ad%E2%80%8Bmin -> odd
-    """
-
-  stdout = """
-    GET  /admin/users     sign_in -> list_users
-    GET  /p/\{user:text}   profile
-    GET  /posts/\{id:int}  load_post -> show_post
-    GET  /ad%E2%80%8Bmin  odd
-
-    """
-
-  expect_listing(routes, stdout)
 }
 
 const drives = """
@@ -816,13 +667,6 @@ test "a step that takes a word can't provide anything, used or not" with scenari
   expect_error(routes, 2, "load_plan takes a word, so it can't provide anything")
 }
 
-test "a step that takes a word and provides a value hides no other error" with scenarios {
-  with_routes("GET / -> a check typo\nstep load_plan(tier) provides plan\nGET / -> b", () => {
-    errors = run_command("list app").stderr
-    expect errors.lines().map(line => line.first_bytes(6)) == ["app:1:", "app:2:", "app:3:"]
-  })
-}
-
 const sample_routes: [u8] = embed "../examples/projects.routes"
 const sample_requests: [u8] = embed "../examples/projects.requests"
 
@@ -833,10 +677,6 @@ test "every command accepts the example" with scenarios {
     ran = run_command(command, input: sample_requests.utf8_lossy())
     expect ran.exit_code == 0 and ran.stderr == "" and ran.stdout.contains("delete_project")
   })
-}
-
-test "a syntax error exits with 1" with scenarios {
-  expect_error("GET /a -> b\n}", 2, "there's no group for this } to close")
 }
 
 test "a missing file or a wrong command line exits with 2" with scenarios {
