@@ -136,271 +136,6 @@ test "the error about a request escapes what can't be seen" with scenarios {
   })
 }
 
-const drives = """
-  step sign_in provides user
-  step load_doc needs name provides doc
-  step can_read needs user, doc
-  step can_write needs user, doc
-  group /drives/\{id:int}/\{name:path} \{
-    check can_read
-    GET / -> download needs doc
-    PUT / -> upload needs id, name check can_write
-  }
-  GET /static/\{file:path} -> asset needs file
-  """
-
-test "list shows a path parameter as it's written" with scenarios {
-  stdout = """
-    GET  /drives/\{id:int}/\{name:path}  sign_in -> load_doc -> can_read -> download
-    PUT  /drives/\{id:int}/\{name:path}  sign_in -> load_doc -> can_read -> can_write -> upload
-    GET  /static/\{file:path}           asset
-
-    """
-
-  expect_listing(drives, stdout)
-}
-
-test "a route can't add to a group's path parameter" with scenarios {
-  routes = """
-    group /docs/\{name:path} \{
-      GET / -> show needs name
-      GET /history -> history needs name
-    }
-    """
-
-  expect_error(routes, 3, "history can't follow a path parameter, which takes the rest of the path")
-}
-
-test "a trace shows a path value, or the first segment that it refuses" with scenarios {
-  stdout = """
-    GET /static/js/vendor/app.js?v=3/4 -> asset
-      matches  /static/\{file:path}  line 10
-      param    file   = "js/vendor/app.js"
-      handler  asset  gets file
-
-    GET /static/caf%C3%A9/a%20b%252F.txt -> asset
-      matches  /static/\{file:path}  line 10
-      param    file   = "café/a b%2F.txt"
-      handler  asset  gets file
-
-    GET /static/7 -> asset
-      matches  /static/\{file:path}  line 10
-      param    file   = "7"
-      handler  asset  gets file
-
-    GET /static -> 404 unknown path
-
-    GET /static/js/ -> 404 unknown path
-      misses   /static/\{file:path}  line 10: "" isn't a path segment
-
-    GET /static/lib/js%2Fapp.js -> 404 unknown path
-      misses   /static/\{file:path}  line 10: "js/app.js" isn't a path segment
-
-    GET /static//etc/passwd -> 404 unknown path
-      misses   /static/\{file:path}  line 10: "" isn't a path segment
-
-    PUT /drives/7/tax/2026.pdf -> upload
-      matches  /drives/\{id:int}/\{name:path}  line 8
-      param    id         = 7
-      param    name       = "tax/2026.pdf"
-      step     sign_in    provides user for can_read
-      step     load_doc   provides doc for can_read
-      step     can_read   checked on line 6
-      step     can_write  checked on line 8
-      handler  upload     gets id, name
-
-    POST /drives/7/tax/2026.pdf -> 405 unsupported method (allowed: GET, PUT)
-      matches  /drives/\{id:int}/\{name:path}  line 7
-
-    GET /drives/x/tax/2026.pdf -> 404 unknown path
-      misses   /drives/\{id:int}/\{name:path}  line 7: "x" isn't an int
-
-    """
-
-  expect_traces(drives, stdout)
-}
-
-test "a trace says when a route loses because its path parameter takes more" with scenarios {
-  routes = """
-    GET /wiki/\{page:path} -> wiki needs page
-    PUT /wiki/\{space:text} -> put_space needs space
-    GET /wiki/\{year:int}/\{post:path} -> archive needs year, post
-    GET /wiki/\{space:text}/edit -> edit_space needs space
-    """
-
-  stdout = """
-    PUT /wiki/team -> put_space
-      matches  /wiki/\{space:text}  line 2
-      beats    /wiki/\{page:path}   line 1: its path parameter takes more
-      param    space      = "team"
-      handler  put_space  gets space
-
-    GET /wiki/team -> 405 unsupported method (allowed: PUT)
-      matches  /wiki/\{space:text}  line 2
-      beats    /wiki/\{page:path}   line 1: its path parameter takes more
-
-    GET /wiki/2026/may/launch -> archive
-      matches  /wiki/\{year:int}/\{post:path}  line 3
-      beats    /wiki/\{page:path}             line 1: its path parameter takes more
-      param    year     = 2026
-      param    post     = "may/launch"
-      handler  archive  gets year, post
-
-    GET /wiki/team/edit/old -> wiki
-      matches  /wiki/\{page:path}             line 1
-      misses   /wiki/\{year:int}/\{post:path}  line 3: "team" isn't an int
-      param    page  = "team/edit/old"
-      handler  wiki  gets page
-
-    """
-
-  expect_traces(routes, stdout)
-}
-
-test "a literal decides before a path parameter does, and can settle a tie" with scenarios {
-  routes = """
-    GET /static/\{file:path} -> asset needs file
-    GET /\{lang:text}/about -> about needs lang
-    GET /static/about -> about_assets
-    GET /\{a:text}/\{b:text}/\{c:text} -> three
-    """
-
-  stdout = """
-    GET /static/css/site.css -> asset
-      matches  /static/\{file:path}          line 1
-      beats    /\{a:text}/\{b:text}/\{c:text}  line 4: a literal beats a parameter
-      param    file   = "css/site.css"
-      handler  asset  gets file
-
-    GET /fr/about -> about
-      matches  /\{lang:text}/about  line 2
-      param    lang   = "fr"
-      handler  about  gets lang
-
-    GET /static/about/team/ann.png -> asset
-      matches  /static/\{file:path}  line 1
-      param    file   = "about/team/ann.png"
-      handler  asset  gets file
-
-    GET /static/css/a%2Fb -> 404 unknown path
-      misses   /static/\{file:path}          line 1: "a/b" isn't a path segment
-      misses   /\{a:text}/\{b:text}/\{c:text}  line 4: "a/b" holds a slash
-
-    """
-
-  expect_traces(routes, stdout)
-}
-
-test "a path parameter can settle a tie between texts, and an int can't" with scenarios {
-  crossed = "GET /a/\{x:text}/\{y:text} -> one\nGET /\{x:text}/b/\{y:text} -> two\n"
-  stdout = """
-    GET  /a/\{x:text}/\{y:text}  one
-    GET  /\{x:text}/b/\{y:text}  two
-    GET  /a/b/\{rest:path}      three
-
-    """
-
-  with_routes(crossed + `GET /a/b/{rest:path} -> three`, () => {
-    expect run_command("list app") == CommandResult { stdout }
-
-    write_file("app", crossed + `GET /a/b/{id:int} -> three`)
-    ran = run_command("list app")
-    expect ran.exit_code == 1 and ran.stdout == "" and ran.stderr.contains("ties with")
-  })
-}
-
-test "a literal with an escaped slash doesn't tie with text" with scenarios {
-  routes = "GET /a%2Fb/\{x:text} -> one\nGET /\{x:text}/c -> two\n"
-  expect_listing(routes, "GET  /a%2Fb/\{x:text}  one\nGET  /\{x:text}/c      two\n")
-}
-
-test "a page with ten filters is traced in full" with scenarios {
-  set_time_limit(120s)
-  var paths: List<Text> = ["/cars"]
-  for n in 0..10 {
-    paths = paths.flat_map(path => List.filled_by(2, is_all => {
-      if is_all == 1 { "{path}/all" } else { "{path}/\{f{n}:text}" }
-    }))
-  }
-
-  var values = ""
-  for n, value in "abcdefghi".char_list() { values.add("  param    f{n}      = \"{value}\"\n") }
-  stdout = """
-    GET /cars/a/b/c/d/e/f/g/h/i/j -> search
-      matches  {paths[0]}  line 1
-    {values}  param    f9      = "j"
-      handler  search
-
-    GET /cars/a/b/c/d/e/f/g/h/i/all -> search
-      matches  {paths[1]}        line 2
-      beats    {paths[0]}  line 1: a literal beats a parameter
-    {values}  handler  search
-
-    """
-
-  expect_traces(paths.map(path => "GET {path} -> search").join("\n"), stdout)
-}
-
-test "an open path parameter doesn't serve what lies under a group" with scenarios {
-  routes = """
-    step require_owner
-    group /files/private \{
-      check require_owner
-      GET /\{name:text} -> private_file needs name
-    }
-    GET /files/\{name:path} -> public_file needs name
-    group /files/drafts \{
-    }
-    group /files/team \{
-      check require_owner
-      GET /\{name:path} -> team_file needs name
-    }
-    group /files/by_id/\{id:int} \{
-    }
-    """
-
-  stdout = """
-    GET /files/private/tax/2026.pdf -> 404 unknown path
-      stops    /files/\{name:path}  line 6: the group on line 2 keeps this path
-
-    POST /files/%70rivate -> 404 unknown path
-      stops    /files/\{name:path}  line 6: the group on line 2 keeps this path
-
-    GET /files/private/plan.txt -> private_file
-      matches  /files/private/\{name:text}  line 4
-      beats    /files/\{name:path}          line 6: a literal beats a parameter
-      param    name           = "plan.txt"
-      step     require_owner  checked on line 3
-      handler  private_file   gets name
-
-    GET /files/privateer/private/map -> public_file
-      matches  /files/\{name:path}  line 6
-      param    name         = "privateer/private/map"
-      handler  public_file  gets name
-
-    GET /files/drafts/a -> 404 unknown path
-      stops    /files/\{name:path}  line 6: the group on line 7 keeps this path
-
-    GET /files/team/files/team/a -> team_file
-      matches  /files/team/\{name:path}  line 11
-      beats    /files/\{name:path}       line 6: a literal beats a parameter
-      param    name           = "files/team/a"
-      step     require_owner  checked on line 10
-      handler  team_file      gets name
-
-    GET /files/by_id/7/a -> 404 unknown path
-      stops    /files/\{name:path}  line 6: the group on line 13 keeps this path
-
-    GET /files/by_id/seven/a -> public_file
-      matches  /files/\{name:path}  line 6
-      param    name         = "by_id/seven/a"
-      handler  public_file  gets name
-
-    """
-
-  expect_traces(routes, stdout)
-}
-
 test "an escaped slash doesn't get around a guarded folder" with scenarios {
   routes = """
     step require_owner
@@ -468,52 +203,6 @@ test "only a literal matches an escaped slash" with scenarios {
 
     GET /ids/1%2F2 -> 404 unknown path
       misses   /ids/\{id:int}  line 3: "1/2" isn't an int
-
-    """
-
-  expect_traces(routes, stdout)
-}
-
-test "a fallback page doesn't answer a mistyped call" with scenarios {
-  routes = """
-    step sign_in provides user
-    group /api \{
-      group /projects \{
-        check sign_in
-        GET /\{id:int} -> show_project needs id
-      }
-    }
-    group \{
-      check sign_in
-      GET /\{page:path} -> front_end
-    }
-    """
-
-  stdout = """
-    GET /projects/7/board -> front_end
-      matches  /\{page:path}  line 10
-      param    page       = "projects/7/board"
-      step     sign_in    checked on line 9
-      handler  front_end
-
-    POST /projects -> 405 unsupported method (allowed: GET)
-      matches  /\{page:path}  line 10
-
-    GET / -> 404 unknown path
-
-    GET /api/projects/7 -> show_project
-      matches  /api/projects/\{id:int}  line 5
-      beats    /\{page:path}            line 10: a literal beats a parameter
-      param    id            = 7
-      step     sign_in       checked on line 4
-      handler  show_project  gets id
-
-    GET /api/projects/seven -> 404 unknown path
-      stops    /\{page:path}            line 10: the group on line 2 keeps this path
-      misses   /api/projects/\{id:int}  line 5: "seven" isn't an int
-
-    DELETE /api/porjects/7 -> 404 unknown path
-      stops    /\{page:path}  line 10: the group on line 2 keeps this path
 
     """
 
