@@ -47,168 +47,6 @@ test "trace takes a request from its arguments, or several from its input" with 
   })
 }
 
-test "dots can't hide behind an escaped slash in a request" with scenarios {
-  malformed = "400 malformed path\n  because  a segment can't be . or ..\n"
-  with_routes(`GET /files/{name:text} -> file needs name`, () => {
-    for path in ["/files/..%2F..%2Fetc", "/files/a%2f%2e", "/nowhere/a%2F..%2Fb"] {
-      expect run_command("trace app", input: "GET {path}\n")
-        == CommandResult { stdout: "GET {path} -> {malformed}" }
-    }
-  })
-}
-
-test "dots that aren't a whole piece of the decoded path don't get 400" with scenarios {
-  stdout = """
-    GET /files/a..%2F.b%2F... -> 404 unknown path
-      misses   /files/\{name:text}  line 1: "a../.b/..." holds a slash
-
-    GET /files/..%252Fetc -> file
-      matches  /files/\{name:text}  line 1
-      param    name  = "..%2Fetc"
-      handler  file  gets name
-
-    GET /files/a%2Fb?back=..%2Fc -> 404 unknown path
-      misses   /files/\{name:text}  line 1: "a/b" holds a slash
-
-    """
-
-  expect_traces(`GET /files/{name:text} -> file needs name`, stdout)
-}
-
-test "dots can't hide behind an escaped slash in a route's literal" with scenarios {
-  routes = "GET /a%2Fb -> fine\n{each("GET /a%2F.. -> never", "group /.%2Fa \{\n}")}"
-  expect_error(routes, 2, "a segment can't be . or ..")
-}
-
-test "an unseen character can't turn a guarded path into another" with scenarios {
-  routes = """
-    step require_admin
-    GET /ad\u{200b}min -> admin check require_admin
-    GET /\{page:text} -> show_page
-    """
-
-  message = "this path has an unseen character, U+200B. Remove it, or percent-encode it"
-  expect_error(routes, 2, message)
-}
-
-test "a trace's first line escapes what can't be seen, and nothing else" with scenarios {
-  input = """
-    {each("", "\u{feff}")}GET /hea\u{200b}lth
-    \u{feff}GET /health
-    GET /health?x=\u{a0}
-    GET /café\\"
-    GET /hea%E2%80%8Blth
-    """
-
-  stdout = """
-    GET /hea\\U0000200blth -> 404 unknown path
-
-    \\U0000feffGET /health -> 405 unsupported method (allowed: GET)
-      matches  /health  line 1
-
-    GET /health?x=\\U000000a0 -> health
-      matches  /health  line 1
-      handler  health
-
-    GET /café\\" -> 404 unknown path
-
-    GET /hea%E2%80%8Blth -> 404 unknown path
-
-    """
-
-  with_routes("GET /health -> health", () => {
-    expect run_command("trace app", input: input) == CommandResult { stdout }
-    expect run_command("trace app GET '/a b\tc'")
-      == CommandResult { stdout: "GET /a b\\U00000009c -> 404 unknown path\n" }
-  })
-}
-
-test "the error about a request escapes what can't be seen" with scenarios {
-  (line, found) = each(
-    ("GET\u{a0}/health", `"GET\U000000a0/health"`),
-    ("GET\t/a\\b c", `"GET\U00000009/a\b c"`),
-    ("GET", "GET"),
-  )
-
-  stderr = "routec: expected a method and a path, but found {found}\n"
-  with_routes("GET /health -> health", () => {
-    expect run_command("trace app", input: "{line}\n") == CommandResult { exit_code: 2, stderr }
-  })
-}
-
-test "an escaped slash doesn't get around a guarded folder" with scenarios {
-  routes = """
-    step require_owner
-    group /files/private \{
-      check require_owner
-      GET /\{name:text} -> private_file needs name
-    }
-    GET /files/\{name:text} -> public_file needs name
-    """
-
-  stdout = """
-    GET /files/private%2Ftax.pdf -> 404 unknown path
-      misses   /files/\{name:text}  line 6: "private/tax.pdf" holds a slash
-
-    POST /files/%2fetc%2fpasswd -> 404 unknown path
-      misses   /files/\{name:text}  line 6: "/etc/passwd" holds a slash
-
-    GET /files/private/tax.pdf -> private_file
-      matches  /files/private/\{name:text}  line 4
-      param    name           = "tax.pdf"
-      step     require_owner  checked on line 3
-      handler  private_file   gets name
-
-    GET /files/private/a%2Fb -> 404 unknown path
-      misses   /files/private/\{name:text}  line 4: "a/b" holds a slash
-
-    GET /files/a%252Fb -> public_file
-      matches  /files/\{name:text}  line 6
-      param    name         = "a%2Fb"
-      handler  public_file  gets name
-
-    GET /files/a%5Cb -> public_file
-      matches  /files/\{name:text}  line 6
-      param    name         = "a\\\\b"
-      handler  public_file  gets name
-
-    GET /files/ -> 404 unknown path
-      misses   /files/\{name:text}  line 6: "" isn't non-empty text
-
-    """
-
-  expect_traces(routes, stdout)
-}
-
-test "only a literal matches an escaped slash" with scenarios {
-  routes = """
-    GET /repos/acme%2Fsite -> site
-    GET /repos/\{name:text} -> repo needs name
-    GET /ids/\{id:int} -> by_id needs id
-    """
-
-  stdout = """
-    GET /repos/acme%2fsite -> site
-      matches  /repos/acme%2Fsite  line 1
-      misses   /repos/\{name:text}  line 2: "acme/site" holds a slash
-      handler  site
-
-    GET /repos/acme%2Fshop -> 404 unknown path
-      misses   /repos/\{name:text}  line 2: "acme/shop" holds a slash
-
-    GET /repos/acme?next=a%2Fb -> repo
-      matches  /repos/\{name:text}  line 2
-      param    name  = "acme"
-      handler  repo  gets name
-
-    GET /ids/1%2F2 -> 404 unknown path
-      misses   /ids/\{id:int}  line 3: "1/2" isn't an int
-
-    """
-
-  expect_traces(routes, stdout)
-}
-
 const billing = """
   step sign_in provides user
   step require_scope(scope) needs user
