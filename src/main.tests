@@ -48,6 +48,14 @@ test "trace takes a request from its arguments, or several from its input" with 
   })
 }
 
+test "no request is traced if a later line of input isn't one" with scenarios {
+  stderr = "routec: expected a method and a path, but found \"GET /a\\x5cb c\"\n"
+  with_routes("GET /health -> health\n", () => {
+    expect run_command("trace app", input: "GET /health\nGET /a\\b c\n")
+      == CommandResult { exit_code: 2, stderr }
+  })
+}
+
 const sample_routes: [u8] = embed "../examples/projects.routes"
 const sample_requests: [u8] = embed "../examples/projects.requests"
 

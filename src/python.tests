@@ -101,6 +101,72 @@ test "a word is passed as text, after the request and before the step's needs" {
   ]
 }
 
+test "a whole module has the groups' paths, the tree and the endpoints, all in ASCII" {
+  routes = """
+    step sign_in provides user, session
+    step scope(name) needs user
+    group /caf%C3%A9/\{id:int} \{
+      check sign_in
+      GET / -> show needs id, user
+      PUT / -> class needs id check scope(menu:write)
+    }
+    GET /\{page:path} -> front_end needs page, user
+    """
+
+  own_part = """
+    _GROUP_TREE = [
+        (-1, \{"caf\\U000000e9": 1}, []),
+        (-1, \{}, [(_is_int, 2)]),
+        (0, \{}, []),  # the group on line 3
+    ]
+
+
+    def _match(segments, count):
+        if count > 0 and segments[0] == "caf\\U000000e9":
+            if count > 1:  # segments[1] as a parameter
+                if count == 2 and _is_int(segments[1]):  # /caf%C3%A9/\{id:int}
+                    return \{"GET": _show_line_5, "PUT": _class_line_6}
+        if count > 0:  # segments[0] and the rest
+            if all(map(_is_path, segments[0:])):  # /\{page:path}
+                if _is_kept(segments, 0):
+                    return \{}
+                return \{"GET": _front_end_line_8}
+        return None
+
+
+    def _show_line_5(app, request, segments):
+        # GET /caf%C3%A9/\{id:int}
+        id = int(segments[1])
+        user, session = _expect_tuple(app.sign_in(request))
+        _expect_approvals(user, session)
+        return app.show(request, id, user)
+
+
+    def _class_line_6(app, request, segments):
+        # PUT /caf%C3%A9/\{id:int}
+        id = int(segments[1])
+        user, session = _expect_tuple(app.sign_in(request))
+        _expect_approvals(user, session)
+        _expect_none(app.scope(request, "menu:write", user))
+        return app.class_(request, id)
+
+
+    def _front_end_line_8(app, request, segments):
+        # GET /\{page:path}
+        page = "/".join(segments[0:])
+        user, session = _expect_tuple(app.sign_in(request))
+        return app.front_end(request, page, user)
+
+    """
+
+  expect module_for(compiler.compile_text(routes)) == "{runtime.utf8_lossy()}\n\n{own_part}"
+}
+
+test "the groups' paths aren't printed unless a route has a path parameter" {
+  code = module_for(compiler.compile_text("GET /a -> show\ngroup /b/\{rest:path} \{\n}"))
+  expect not code.contains("_GROUP_TREE = ")
+}
+
 test "reserved names get an underscore, and stay distinct" {
   names: List<Str> = ["user", "user_", "class", "class_", "app", "app_"]
   expect names.map(variable) == ["user", "user_", "class_", "class__", "app_", "app__"]

@@ -6,6 +6,17 @@ test "a syntax error exits with 1" with scenarios {
   expect_error("GET /a -> b\n}", 2, "there's no group for this } to close")
 }
 
+test "a cycle is reported at its first step in the file" with scenarios {
+  routes = """
+    step gate needs y
+    step a needs y provides x
+    step b needs x provides y
+    GET / -> home check gate
+    """
+
+  expect_error(routes, 2, "these steps each need what the next provides: a -> b -> a")
+}
+
 test "each problem is reported once, in the file's order" with scenarios {
   with_routes("GET /a -> a\nGET /a -> b\ncheck typo\nstep c\nGET /c -> c", () => {
     stderr = """
@@ -55,6 +66,16 @@ test "a step that never runs gets a warning" with scenarios {
     expect run_command("list app") == CommandResult {
       stdout: "GET  /  home\n",
       stderr: "app:1: warning: admin never runs, since no route checks it or needs what it provides\n",
+    }
+  })
+}
+
+test "a step that only runs for a handler's need gets no warning" with scenarios {
+  with_routes("step require_admin\nstep sign_in provides user\nGET / -> home needs user\n", () => {
+    warning = "require_admin never runs, since no route checks it or needs what it provides"
+    expect run_command("list app") == CommandResult {
+      stdout: "GET  /  sign_in -> home\n",
+      stderr: "app:1: warning: {warning}\n",
     }
   })
 }

@@ -13,6 +13,16 @@ test "an unseen character can't turn a guarded path into another" with scenarios
   expect_error(routes, 2, message)
 }
 
+test "a line separator can't hide a check in a comment" with scenarios {
+  routes = "step admin\n# admins only\u{2028}check admin\nGET / -> panel\n"
+  expect_error(routes, 2, "this line has a control character")
+}
+
+test "a syntax error shows a byte order mark on a later line" with scenarios {
+  message = "expected group, step, check, } or a method such as GET, but found `\\U0000feffGET`"
+  expect_error("GET /a -> a\n\u{feff}GET /b -> b\n", 2, message)
+}
+
 test "a trace's first line escapes what can't be seen, and nothing else" with scenarios {
   input = """
     {each("", "\u{feff}")}GET /hea\u{200b}lth

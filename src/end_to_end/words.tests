@@ -148,3 +148,26 @@ test "a step that takes a word can't provide anything, used or not" with scenari
   routes = "GET / -> home{each("", " needs plan")}\nstep load_plan(tier) provides plan\n"
   expect_error(routes, 2, "load_plan takes a word, so it can't provide anything")
 }
+
+test "a route's word adds to its group's, and a repeated one runs at the group's" with scenarios {
+  routes = """
+    step sign_in provides user
+    step scope(name) needs user
+    group /billing \{
+      POST /refund -> refund check scope(write), scope(read)
+      check scope(read)
+    }
+    """
+
+  stdout = """
+    POST /billing/refund -> refund
+      matches  /billing/refund  line 4
+      step     sign_in       provides user for scope
+      step     scope(read)   checked on line 5
+      step     scope(write)  checked on line 4
+      handler  refund
+
+    """
+
+  expect_traces(routes, stdout)
+}
