@@ -3,10 +3,10 @@ import cli
 import io
 import system
 import ./compiler { Program }
+import ./escaping { show_unseen }
 import ./listing
 import ./python
 import ./source { Problem, Rejected }
-import ./target
 import ./tracer { BadRequestLine, Request }
 
 // Compiles nested routes into one matching tree, and a sequence of steps for each endpoint.
@@ -58,7 +58,7 @@ fn read_requests(words: [Text]) -> List<Request> {
 
 // A LogLine's own quoting would miss most unseen characters, and escape an escape's backslash.
 fn not_a_request(text: Str) -> LogLine {
-  shown = target.escape_unseen(text)
+  shown = show_unseen(text)
   if shown == text {
     return "routec: expected a method and a path, but found {text}"
   }

@@ -1,11 +1,11 @@
 // The output of `routec code`: the matching tree and each endpoint's steps, as a Python module.
 import ./compiler { Program }
+import ./escaping { ascii_string }
 import ./group_tree { GroupTree }
 import ./pattern { is_open }
 import ./plan { Call, checks_on }
 import ./router { Router }
 import ./source { Check, Parameter, Route, Step, Word }
-import ./target
 import ./tree
 
 // The part that's the same for every routes file.
@@ -57,7 +57,7 @@ fn write_groups(edit code: Text, groups: GroupTree) {
     var literals = List<Text>(), parameters = List<Text>()
     for segment, child in place.branches {
       match segment {
-        :literal(word) => literals.push("{quoted(word)}: {child}")
+        :literal(word) => literals.push("{ascii_string(word)}: {child}")
         :parameter(kind) => parameters.push("(_is_{kind.name}, {child})")
       }
     }
@@ -109,7 +109,7 @@ fn write_node(
   branches = router.matcher.tree.nodes[node]
   for id in branches.ends { write_end(edit code, router, id, indent, is_in_generator) }
   for word, child in branches.literals {
-    code.add("{indent}if count > {depth} and segments[{depth}] == {quoted(word)}:\n")
+    code.add("{indent}if count > {depth} and segments[{depth}] == {ascii_string(word)}:\n")
     write_node(
       edit code,
       router,
@@ -139,7 +139,7 @@ fn write_end(edit code: Text, router: Router, id: Size, indent: Str, is_in_gener
   for parameter in route.parameters { tests.push(type_test(parameter)) }
 
   entries = router.methods[id].map((method, at) => {
-    "{quoted(method)}: {endpoint_function(router.routes[at])}"
+    "{ascii_string(method)}: {endpoint_function(router.routes[at])}"
   })
 
   verb = if is_in_generator { "yield" } else { "return" }
@@ -197,7 +197,7 @@ fn converted(parameter: Parameter) -> Text {
 }
 
 fn call(name: Str, word: Word?, needs: [Text]) -> Text {
-  var arguments = if word is some(given) { ", {quoted(given.value)}" } else { "" }
+  var arguments = if word is some(given) { ", {ascii_string(given.value)}" } else { "" }
   for value in needs { arguments.add(", {variable(value)}") }
   "app.{function(name)}(request{arguments})"
 }
@@ -216,23 +216,4 @@ fn function(name: Str) -> Text {
 
 fn variable(name: Str) -> Text {
   if own_names.has(name.trim_end_chars("_")) { "{name}_" } else { function(name) }
-}
-
-// The code's own literals are ASCII.
-fn quoted(text: Str) -> Text { string_literal(text, char => char is ' '..='~') }
-
-// A Python string, in which each character that isn't kept is written as an escape.
-pub fn string_literal(text: Str, keeps: fn(Char) -> Bool) -> Text {
-  var literal = "\""
-  for char in text.chars {
-    if char is '"' | '\\' {
-      literal.add("\\{char}")
-    } else if keeps(char) {
-      literal.push_char(char)
-    } else {
-      literal.add(target.escape(char))
-    }
-  }
-
-  literal + "\""
 }

@@ -172,5 +172,3 @@ test "reserved names get an underscore, and stay distinct" {
   expect names.map(variable) == ["user", "user_", "class_", "class__", "app_", "app__"]
   expect function("import") == "import_" and function("request") == "request"
 }
-
-expect quoted("a\"\\\né") == `"a\"\\\U0000000a\U000000e9"`

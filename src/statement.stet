@@ -1,6 +1,7 @@
 // Reads each line of a routes file by itself. README.md describes the statements.
 import scan { Scanner }
 import unicode
+import ./escaping { code_point, is_unseen, show_unseen }
 import ./pattern { Kind, Segment }
 import ./source { Check, with_word }
 import ./target
@@ -89,8 +90,6 @@ fn can_hide_a_check(c: Char) -> Bool {
   c != '\t' and unicode.category(c) is :control | :line_separator | :paragraph_separator
 }
 
-fn code_point(c: Char) -> Text { "U+{Int(c).hex(4).upper_ascii()}" }
-
 fn read_prefix(edit input: Scanner) -> List<Part> {
   prefix: List<Part> = if input.skip_to_token() == '/' { read_path(edit input) } else { [] }
   if not input.eat_token("\{") { fail expected("a path or \{", next_word(edit input)) }
@@ -136,7 +135,7 @@ fn parse_part(written: Str) -> Part {
   }
 
   // The route would look like one that it isn't, and leave that path to some other route.
-  if written.char_list().first_where(target.is_unseen) is some(unseen) {
+  if written.char_list().first_where(is_unseen) is some(unseen) {
     found = "this path has an unseen character, {code_point(unseen)}"
     fail Mistake { message: "{found}. Remove it, or percent-encode it" }
   }
@@ -208,6 +207,6 @@ fn next_word(edit input: Scanner) -> Str {
 fn listed_twice(item: Str) -> Mistake { Mistake { message: "{item} is listed twice" } }
 
 fn expected(what: Str, found: Str) -> Mistake {
-  shown = if found.is_empty() { "nothing" } else { "`{target.escape_unseen(found)}`" }
+  shown = if found.is_empty() { "nothing" } else { "`{show_unseen(found)}`" }
   Mistake { message: "expected {what}, but found {shown}" }
 }

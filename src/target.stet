@@ -1,5 +1,4 @@
 // Turns a request's target, such as /users/ann%20lee?page=2, into the segments that routes match.
-import unicode
 
 pub table Malformed | message: Str {
   no_slash          | "a path has to start with /"
@@ -23,24 +22,6 @@ pub fn decode_segment(written: Str) -> Text {
   segment = written.percent_decode() else fail Malformed.bad_escape
   if segment.split('/').any(piece => piece is "." | "..") { fail Malformed.dot_segment }
   segment
-}
-
-// A trace escapes these characters, and a literal can only hold them percent-encoded.
-pub fn is_unseen(c: Char) -> Bool {
-  c is not ' '..='~' and (not unicode.is_printable(c) or unicode.is_default_ignorable(c))
-}
-
-// A character as Python escapes it.
-pub fn escape(c: Char) -> Text { "\\U{Int(c).hex(8)}" }
-
-// The text as it was typed, but with each unseen character escaped.
-pub fn escape_unseen(text: Str) -> Text {
-  var shown = ""
-  for c in text.chars {
-    if is_unseen(c) { shown.add(escape(c)) } else { shown.push_char(c) }
-  }
-
-  shown
 }
 
 test "a target is split, and then decoded" {

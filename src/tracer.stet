@@ -1,9 +1,9 @@
 // The output of `routec trace`: where a sample request goes, and why.
 import unicode
 import ./compiler { Program }
+import ./escaping { readable_string, show_unseen }
 import ./pattern { Segment, exactly, has_literals_of, segment_at }
 import ./plan { checks_on }
-import ./python
 import ./source { Route, with_word }
 import ./target
 
@@ -42,9 +42,10 @@ pub fn parse_arguments(arguments: [Text]) -> Request {
   }
 }
 
+// Unseen characters are escaped throughout, since one may be why a request went where it did.
 pub fn explain(program: Program, request: Request) -> Text {
   Trace { verdict, paths, calls } = follow(program, request)
-  typed = target.escape_unseen("{request.method} {request.target}")
+  typed = show_unseen("{request.method} {request.target}")
   "{typed} -> {verdict}\n{format_rows(paths)}{format_rows(calls)}"
 }
 
@@ -94,16 +95,13 @@ fn call_rows(program: Program, path: [Text], at: Size) -> List<Row> {
   var rows = List<Row>(), handler: Row = ["handler", route.handler]
   for parameter in route.parameters {
     value = parameter.value_in(path)
-    shown = if parameter.kind is :text | :path { quoted(value) } else { value }
+    shown = if parameter.kind is :text | :path { readable_string(value) } else { value }
     rows.push(["param", parameter.name, "= {shown}"])
   }
 
   if not route.needs.is_empty() { handler.push("gets {route.needs.join(", ")}") }
   rows + step_rows(program, at) + [handler]
 }
-
-// A character that can't be seen is escaped, since it may be why a request went where it did.
-fn quoted(value: Str) -> Text { python.string_literal(value, c => not target.is_unseen(c)) }
 
 // The paths that the winner beat, and those that only missed by a parameter's type.
 fn rival_rows(program: Program, path: [Text], winner: Route?) -> List<Row> {
@@ -130,8 +128,8 @@ fn rival_rows(program: Program, path: [Text], winner: Route?) -> List<Row> {
 fn type_miss(pattern: [Segment], path: [Text]) -> Text? {
   for at, value in path {
     if segment_at(pattern, at) is :parameter(kind) and not kind.accepts(value) {
-      if kind is :text and value.has('/') { return "{quoted(value)} holds a slash" }
-      return "{quoted(value)} isn't {kind.description}"
+      if kind is :text and value.has('/') { return "{readable_string(value)} holds a slash" }
+      return "{readable_string(value)} isn't {kind.description}"
     }
   }
 
