@@ -57,14 +57,8 @@ pub fn Statement.has_path_parameter(self) -> Bool {
 }
 
 fn read_line(written: Str, line: Int) -> Statement {
-  (code, _) = written.cut('#')
-  if code.char_list().first_where(c => c != '\t' and c.is_unsafe_to_print()) is some(control) {
-    fail Mistake { message: "this line has a control character, {code_point(control)}" }
-  }
-
-  if written.char_list().any(can_hide_a_check) {
-    fail Mistake { message: "this line has a control character" }
-  }
+  (code, comment) = written.cut('#')
+  refuse_control_characters(code, comment else "")
 
   var input = scan.new(code)
   statement: Statement = match next_word(edit input) {
@@ -82,6 +76,17 @@ fn read_line(written: Str, line: Int) -> Statement {
   }
 
   statement
+}
+
+// The code is held to a stricter rule than the comment. A mark that changes the direction of text
+// could make a statement read as another, but a comment in Hebrew or Arabic may need one.
+fn refuse_control_characters(code: Str, comment: Str) {
+  message = "this line has a control character"
+  if code.char_list().first_where(c => c != '\t' and c.is_unsafe_to_print()) is some(control) {
+    fail Mistake { message: "{message}, {code_point(control)}" }
+  }
+
+  if comment.char_list().any(can_hide_a_check) { fail Mistake { message } }
 }
 
 // An editor or a terminal may break or redraw the line here, and so show a check where this would
@@ -209,4 +214,12 @@ fn listed_twice(item: Str) -> Mistake { Mistake { message: "{item} is listed twi
 fn expected(what: Str, found: Str) -> Mistake {
   shown = if found.is_empty() { "nothing" } else { "`{show_unseen(found)}`" }
   Mistake { message: "expected {what}, but found {shown}" }
+}
+
+test "a character that can hide a check in a comment is refused in the code too" {
+  for number in 0..=0x10ffff {
+    if Char.of(u32(number)) is some(c) and can_hide_a_check(c) {
+      expect refuse_control_characters("{c}", "") fails Mistake { .. }
+    }
+  }
 }
