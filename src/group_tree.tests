@@ -1,11 +1,11 @@
 import ./parser
-import ./target
+import ./url_path
 
 // Each of the groups' paths opens a group, and "}" closes one.
 fn keeper_of(groups: [Str], request: Str, start: Size) -> Int? {
   text = groups.map(line => if line == "}" { "}" } else { "group {line} \{" }).join("\n")
   parser.parse("{text}\nGET /\{all:path} -> page").group_tree
-    .keeper(target.segments(request), start)
+    .keeper(url_path.segments(request), start)
 }
 
 test "a group keeps its own path and all below it, from a parameter that takes a literal" {

@@ -6,8 +6,9 @@ import ./compiler { Program }
 import ./escaping { show_unseen }
 import ./listing
 import ./python
+import ./samples { BadRequestLine, Request }
 import ./source { Problem, Rejected }
-import ./tracer { BadRequestLine, Request }
+import ./tracer
 
 // Compiles nested routes into one matching tree, and a sequence of steps for each endpoint.
 data Options { command: Command }
@@ -49,8 +50,8 @@ fn load(file: cli.File) -> Program {
 
 fn read_requests(words: [Text]) -> List<Request> {
   {
-    if words.is_empty() { return tracer.parse_requests(read_input()) }
-    [tracer.parse_arguments(words.map(word => as_typed(word)))]
+    if words.is_empty() { return samples.parse_lines(read_input()) }
+    [samples.parse_arguments(words.map(word => as_typed(word)))]
   } catch BadRequestLine(e) {
     fail Exit { code: io.report(exit_bad_input, not_a_request(e.text)) }
   }

@@ -1,5 +1,5 @@
 import ./parser
-import ./target
+import ./url_path
 
 fn matcher_of(paths: [Str]) -> Matcher {
   var all = Tree.new()
@@ -11,7 +11,7 @@ fn matcher_of(paths: [Str]) -> Matcher {
 }
 
 fn winning_path(paths: [Str], request: Str) -> Text? {
-  paths[try matcher_of(paths).winner(target.segments(request))]
+  paths[try matcher_of(paths).winner(url_path.segments(request))]
 }
 
 test "a literal beats a parameter, in either order" {

@@ -4,7 +4,7 @@ import unicode
 import ./escaping { code_point, is_unseen, show_unseen }
 import ./pattern { Kind, Segment }
 import ./source { Check, with_word }
-import ./target
+import ./url_path
 
 const name_bytes = ascii_set_where(c => c is 'a'..='z' | 'A'..='Z' | '0'..='9' | '_')
 
@@ -149,7 +149,7 @@ fn parse_part(written: Str) -> Part {
     fail expected(`a literal segment, or a parameter such as {id:int}`, written)
   }
 
-  word = target.decode_segment(written) catch e { fail Mistake { message: e.message } }
+  word = url_path.decode_segment(written) catch e { fail Mistake { message: e.message } }
   Part { written, segment: :literal(word) }
 }
 

@@ -4,11 +4,9 @@ import ./compiler { Program }
 import ./escaping { readable_string, show_unseen }
 import ./pattern { Segment, exactly, has_literals_of, segment_at }
 import ./plan { checks_on }
+import ./samples { Request }
 import ./source { Route, with_word }
-import ./target
-
-pub data Request { method: Text, target: Text }
-pub data BadRequestLine { text: Text }
+import ./url_path
 
 // What kind of fact it is, what it's about, and the details.
 type Row = List<Text>
@@ -17,30 +15,6 @@ const label_width = "handler".size
 
 // The two lists are aligned separately, so that a long path doesn't pad every step.
 type Trace { verdict: Text, paths: List<Row>, calls: List<Row> = [] }
-
-// Reads lines such as `GET /users/7`, and skips blank lines and comments.
-pub fn parse_requests(text: Str) -> List<Request> {
-  var requests = List<Request>()
-  for line in text.lines() {
-    match line.words().list() {
-      [] => {}
-      [first, ..] if first.starts_with("#") => {}
-      [method, target] => requests.push(Request { method, target })
-      else => fail BadRequestLine { text: line }
-    }
-  }
-
-  requests
-}
-
-// Takes a method and a path exactly as they're given, or else splits one argument that holds both.
-pub fn parse_arguments(arguments: [Text]) -> Request {
-  match arguments {
-    [method, target] => Request { method, target }
-    [line] if line.words().list() is [method, target] => Request { method, target }
-    else => fail BadRequestLine { text: arguments.join(" ") }
-  }
-}
 
 // Unseen characters are escaped throughout, since one may be why a request went where it did.
 pub fn explain(program: Program, request: Request) -> Text {
@@ -55,7 +29,7 @@ fn format_rows(rows: [Row]) -> Text {
 }
 
 fn follow(program: Program, request: Request) -> Trace {
-  path = target.segments(request.target) catch e {
+  path = url_path.segments(request.target) catch e {
     return Trace { verdict: "400 malformed path", paths: [["because", e.message]] }
   }
 

@@ -1,8 +1,8 @@
 const example: [u8] = embed "../examples/projects.routes"
 
-fn traced(method: Str, target_text: Str) -> Text {
+fn traced(method: Str, target: Str) -> Text {
   program = compiler.compile_text(example.utf8_lossy())
-  explain(program, Request { method, target: target_text }).trim_end()
+  explain(program, Request { method, target }).trim_end()
 }
 
 test "a trace says why each step runs" {
@@ -67,11 +67,11 @@ expect traced("GET", "/api/users/Zo%C3%AB%20Li").contains(`= "Zoë Li"`)
 
 test "a route that misses twice gets one row, about the earlier segment" {
   program = compiler.compile_text(`GET /{id:int}/{rest:path} -> show`)
-  for (target_text, reason) in [
+  for (target, reason) in [
     ("/x/a%2Fb", `"x" isn't an int`),
     ("/1/a/b%2Fc/", `"b/c" isn't a path segment`),
   ] {
-    rows = explain(program, Request { method: "GET", target: target_text }).lines()[1..].join("\n")
+    rows = explain(program, Request { method: "GET", target }).lines()[1..].join("\n")
     expect rows == "  misses   /\{id:int}/\{rest:path}  line 1: {reason}"
   }
 }

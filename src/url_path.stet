@@ -17,7 +17,7 @@ pub fn segments(target: Str) -> List<Text> {
 }
 
 // A proxy may resolve . and .. where this wouldn't, and so disagree about the route. They're
-// refused, even behind an escaped slash, where a handler might resolve them.
+// refused even behind an escaped slash, since a proxy may decode the slash first.
 pub fn decode_segment(written: Str) -> Text {
   segment = written.percent_decode() else fail Malformed.bad_escape
   if segment.split('/').any(piece => piece is "." | "..") { fail Malformed.dot_segment }
