@@ -27,8 +27,19 @@ const keywords: Set<Text> = Set.of(
 // name in a routes file does.
 const own_names: Set<Text> = Set.of(["app", "int", "request", "segments"])
 
-// A node, and the number of segments that lead to it.
-type Subtree { node: Size, depth: Size }
+// A node of the tree, and where its code goes.
+type Subtree {
+  node: Size,
+  depth: Size,            // The number of segments that lead to it.
+  level: Size,            // Of indentation.
+  is_in_generator: Bool,  // Every function of the tree is a generator but the first, _match.
+}
+
+fn Subtree.below(self, child: Size) -> Subtree {
+  Subtree { ..self, node: child, depth: @depth + 1, level: @level + 1 }
+}
+
+fn Subtree.indent(self) -> Text { "    ".repeat(@level) }
 
 pub fn module_for(program: Program) -> Text {
   var code = runtime.utf8_lossy()
@@ -73,62 +84,57 @@ fn write_groups(edit code: Text, groups: GroupTree) {
 }
 
 fn write_tree(edit code: Text, router: Router) {
-  var pending: List<Subtree> = [Subtree { node: tree.root, depth: 0 }]
+  var pending: List<Subtree> = [
+    Subtree { node: tree.root, depth: 0, level: 1, is_in_generator: false },
+  ]
   while pending.pop() is some(subtree) {
     code.add("\n\ndef {match_function(subtree.node)}(segments, count):\n")
-    write_node(edit code, router, subtree, 1, edit pending)
+    write_node(edit code, router, subtree, edit pending)
     code.add("    return None\n")
   }
 }
 
 // Literals come first and a path parameter last, and a branch that finds nothing falls through to
 // the next. So the first pattern that matches is the one that beats all others.
-fn write_node(
-  edit code: Text,
-  router: Router,
-  subtree: Subtree,
-  level: Size,
-  edit pending: List<Subtree>,
-) {
-  Subtree { node, depth } = subtree
-  indent = "    ".repeat(level)
-  is_in_generator = depth >= level
-  if level > levels_per_function {
-    pending.push(subtree)
-    search = "{match_function(node)}(segments, count)"
-    if is_in_generator {
-      code.add("{indent}yield {search}\n")
-    } else {
-      code.add("{indent}if (methods := _first_match({search})) is not None:\n")
-      code.add("{indent}    return methods\n")
-    }
-
-    return
+fn write_node(edit code: Text, router: Router, subtree: Subtree, edit pending: List<Subtree>) {
+  node = router.matcher.tree.nodes[subtree.node]
+  depth = subtree.depth
+  indent = subtree.indent()
+  for id in node.ends {
+    write_end(edit code, router, id, indent, subtree.is_in_generator)
   }
 
-  branches = router.matcher.tree.nodes[node]
-  for id in branches.ends { write_end(edit code, router, id, indent, is_in_generator) }
-  for word, child in branches.literals {
+  for word, child in node.literals {
     code.add("{indent}if count > {depth} and segments[{depth}] == {ascii_string(word)}:\n")
-    write_node(
-      edit code,
-      router,
-      Subtree { node: child, depth: depth + 1 },
-      level + 1,
-      edit pending,
-    )
+    write_branch(edit code, router, subtree.below(child), edit pending)
   }
 
-  for (branch, role) in [(branches.parameter, "as a parameter"), (branches.rest, "and the rest")] {
+  for (branch, role) in [(node.parameter, "as a parameter"), (node.rest, "and the rest")] {
     child = branch else continue
     code.add("{indent}if count > {depth}:  # segments[{depth}] {role}\n")
-    write_node(
-      edit code,
-      router,
-      Subtree { node: child, depth: depth + 1 },
-      level + 1,
-      edit pending,
-    )
+    write_branch(edit code, router, subtree.below(child), edit pending)
+  }
+}
+
+// A branch's body is its node's code. If that would be too deep, it's left for a later function.
+fn write_branch(edit code: Text, router: Router, subtree: Subtree, edit pending: List<Subtree>) {
+  if subtree.level <= levels_per_function {
+    write_node(edit code, router, subtree, edit pending)
+  } else {
+    write_call_to_generator(edit code, subtree)
+    pending.push(Subtree { ..subtree, level: 1, is_in_generator: true })
+  }
+}
+
+// _match has _first_match run the generator. A generator yields the next one to that same call.
+fn write_call_to_generator(edit code: Text, subtree: Subtree) {
+  indent = subtree.indent()
+  search = "{match_function(subtree.node)}(segments, count)"
+  if subtree.is_in_generator {
+    code.add("{indent}yield {search}\n")
+  } else {
+    code.add("{indent}if (methods := _first_match({search})) is not None:\n")
+    code.add("{indent}    return methods\n")
   }
 }
 
