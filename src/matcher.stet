@@ -57,7 +57,7 @@ fn find_earlier_tie(tree: Tree, id: Size) -> Size? {
   claim if result is none { has_no_earlier_tie(tree.patterns, id) }
 
   pattern = tree.patterns[id]
-  for other in tree.candidates(pattern) {
+  for other in tree.on_aligned_branches(pattern) {
     if other < id and is_tie(tree, tree.patterns[other], pattern) { return other }
   }
 
@@ -70,7 +70,7 @@ fn is_tie(tree: Tree, a: [Segment], b: [Segment]) -> Bool {
   if beats(a, b) or beats(b, a) or not overlaps(a, b) { return false }
 
   // A pattern that settles them has a literal just where either of them has one.
-  not tree.along(intersection(a, b)).any(third => settles(tree.patterns[third], a, b))
+  not tree.on_own_branch(intersection(a, b)).any(third => settles(tree.patterns[third], a, b))
 }
 
 // The id of the pattern that wins the path, or none if no pattern matches it.
@@ -85,7 +85,7 @@ pub fn Matcher.winner(self, path: [Text]) -> Size? {
   }
 
   patterns = @tree.patterns
-  candidates = @tree.candidates(exactly(path))
+  candidates = @tree.on_aligned_branches(exactly(path))
   prove every pattern in patterns {
     if matches(pattern, path) { aligned(pattern, exactly(path)) }
   }

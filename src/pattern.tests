@@ -26,7 +26,7 @@ test "a pattern has to match the whole path" {
   expect show(user) == `/users/{text}` and show([]) == "/"
 }
 
-test "only a literal beats a parameter" {
+test "with no path parameter, a pattern only beats another by having an extra literal" {
   exact: Pattern = [:literal("a"), :literal("1")]
   left: Pattern = [:literal("a"), :parameter(:text)]
   left_int: Pattern = [:literal("a"), :parameter(:int)]

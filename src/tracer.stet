@@ -80,7 +80,7 @@ fn call_rows(program: Program, path: [Text], at: Size) -> List<Row> {
 // The paths that the winner beat, and those that only missed by a parameter's type.
 fn rival_rows(program: Program, path: [Text], winner: Route?) -> List<Row> {
   var rows = List<Row>()
-  for id in program.router.matcher.tree.candidates(exactly(path)) {
+  for id in program.router.matcher.tree.on_aligned_branches(exactly(path)) {
     rival = program.router.first_route(id)
     if type_miss(rival.pattern, path) is some(reason) {
       rows.push(["misses", rival.path, "line {rival.line}: {reason}"])

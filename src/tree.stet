@@ -135,8 +135,9 @@ proof fn passes_through(nodes: [Node], pattern: [Segment], depth: Int, end: Int)
   if depth < end and end > 0 { passes_through(nodes, pattern, depth, end - 1) }
 }
 
-// The ids of the patterns that line up with this one, whatever their parameters' types.
-pub fn Tree.candidates(self, query: [Segment]) -> List<Size> {
+// The ids of the patterns that line up with this one, whatever their parameters' types. A parameter
+// lines up with any literal, so this may follow many branches.
+pub fn Tree.on_aligned_branches(self, query: [Segment]) -> List<Size> {
   claim every id in 0..@patterns.size {
     if aligned(@patterns[id], query) {
       any found in result { found == id }
@@ -158,7 +159,7 @@ pub fn Tree.candidates(self, query: [Segment]) -> List<Size> {
     }
 
     reached = reached.flat_map(at => {
-      var next = @nodes[at].branches(segment)
+      var next = @nodes[at].children_for(segment)
       if @nodes[at].takes_more { next.push(at) }
       next
     })
@@ -199,16 +200,16 @@ fn Tree.ends_below(self, starts: [Size], start_depth: Size) -> List<Size> {
     }
 
     spec depth += 1
-    reached = reached.flat_map(at => @nodes[at].branches(:parameter(:path)))
+    reached = reached.flat_map(at => @nodes[at].children())
     ids.extend(reached.flat_map(at => @nodes[at].ends))
   }
 
   ids
 }
 
-// The ids of the patterns that take this one's branches, to its end or to a path parameter of their
-// own. Unlike `candidates`, this follows one line of nodes, however many literals are beside it.
-pub fn Tree.along(self, query: [Segment]) -> List<Size> {
+// The ids of the patterns that take this one's own branch at each node, to its end or to a path
+// parameter of theirs. This follows one line of nodes, however many literals are beside it.
+pub fn Tree.on_own_branch(self, query: [Segment]) -> List<Size> {
   var at = root, ids = List<Size>()
   for segment in query {
     if @nodes[at].rest is some(rest) { ids.extend(@nodes[rest].ends) }
@@ -220,20 +221,31 @@ pub fn Tree.along(self, query: [Segment]) -> List<Size> {
 }
 
 // The children that a segment can lead to.
-inline fn Node.branches(self, segment: Segment) -> List<Size> {
+inline fn Node.children_for(self, segment: Segment) -> List<Size> {
   claim every other: Segment {
     if other is :parameter(_) or segment is :parameter(_) or other == segment {
       @child(other) is none or any child in result { @child(other) == child }
     }
   }
 
+  :literal(word) = segment else return @children()
   var children = List<Size>()
-  match segment {
-    :literal(word) => if @literals.get(word) is some(child) { children.push(child) }
-    :parameter(_) => children = @literals.values()
+  if @literals.get(word) is some(child) { children.push(child) }
+  @add_parameter_children(edit children)
+  children
+}
+
+inline fn Node.children(self) -> List<Size> {
+  claim every segment: Segment {
+    @child(segment) is none or any child in result { @child(segment) == child }
   }
 
+  var children = @literals.values()
+  @add_parameter_children(edit children)
+  children
+}
+
+inline fn Node.add_parameter_children(self, edit children: List<Size>) {
   if @parameter is some(child) { children.push(child) }
   if @rest is some(child) { children.push(child) }
-  children
 }
