@@ -1,23 +1,24 @@
 // Puts a routes file's statements together, by working out which groups each one is inside.
 part proofs/parser
 
-import ./group_tree { GroupTree, Place }
+import ./group_tree { GroupTree, Place, root }
 import ./nesting {
   covers, depth, group_path, has_group_paths, has_its_checks, is_as_written, is_balanced,
   is_written_route, is_written_step, keeps_all, keeps_checks, lists, lists_parameters, prefix_for,
   sees_its_steps,
 }
-import ./pattern { is_open }
-import ./source { Check, Group, Parameter, Problem, Route, Source, Step }
+import ./source { Check, Group, Parameter, Problem, Route, Source, Step, needs_group_tree }
 import ./statement { Part, RouteLine, Statement, StepLine }
 
 type OpenGroup {
   id: Size,
   prefix: List<Part>,
   line: Int,
-  place: Size = group_tree.root,  // Where its whole path ends.
-  is_complete: Bool = false,      // That path ends in a path parameter, so nothing can be added.
+  is_complete: Bool = false,  // Its whole path ends in a path parameter, so nothing can be added.
 }
+
+// Where an open group's whole path ends in the group tree.
+type OpenPlace { place: Size, line: Int }
 
 // Fails with the first Problem that it meets.
 pub fn parse(text: Str) -> Source {
@@ -31,10 +32,6 @@ fn nest(statements: [Statement]) -> Source {
 
   var groups: List<Group> = [Group {}], steps = List<Step>(), routes = List<Route>()
   var open: List<OpenGroup> = [OpenGroup { id: 0, prefix: [], line: 0 }]
-
-  // Only a path parameter ever asks for the groups' paths, so other files don't pay for them.
-  needs_paths = statements.any(written => written.has_path_parameter())
-  var paths = GroupTree.new()
   for index, written in statements {
     // The stack holds the groups around this line, and spells out their paths.
     invariant are_prefixes_kept(statements, index, open)
@@ -47,10 +44,6 @@ fn nest(statements: [Statement]) -> Source {
     invariant keeps_all(statements, index, routes, steps)
     invariant are_routes_placed(statements, routes) and are_steps_placed(statements, steps)
     invariant are_checks_placed(statements, index, groups)
-    invariant if needs_paths {
-      has_group_paths(statements, index, paths.places)
-        and are_places_kept(statements, open, paths.places)
-    }
 
     proof spells_prefix(statements, index, open)
     line = index + 1
@@ -59,17 +52,8 @@ fn nest(statements: [Statement]) -> Source {
       :blank => {}
       :malformed(message) => fail Problem { line, message }
       :open_group(prefix) => {
-        outer = open[open.size - 1]
-        is_complete = completes_path(outer.is_complete, prefix, line)
-        place = if needs_paths {
-          paths.add(outer.place, prefix.map(part => part.segment), line)
-        } else {
-          group_tree.root
-        }
-
-        // The outer group's whole path, and then this one's own, is what the braces say.
-        prove if needs_paths { paths.places[place].path == group_path(statements, line) }
-        open.push(OpenGroup { id: groups.size, prefix, line, place, is_complete })
+        is_complete = completes_path(open[open.size - 1].is_complete, prefix, line)
+        open.push(OpenGroup { id: groups.size, prefix, line, is_complete })
         groups.push(Group {})
       }
       :close_group => {
@@ -98,14 +82,36 @@ fn nest(statements: [Statement]) -> Source {
     checks_are_had(statements, route, groups)
   }
 
-  prove every route in routes {
-    if is_open(route.pattern) { needs_paths }
-  } by {
-    prefix_is_written(statements, route.line, route.line)
+  proof checks_are_kept(statements, routes, groups)
+  group_tree = if needs_group_tree(routes) { group_tree_of(statements) } else { GroupTree.new() }
+  Source { groups, group_tree, steps, routes }
+}
+
+fn group_tree_of(statements: [Statement]) -> GroupTree {
+  proved require is_balanced(statements, statements.size)
+  claim has_group_paths(statements, statements.size, result.places)
+
+  var group_tree = GroupTree.new()
+  var open: List<OpenPlace> = [OpenPlace { place: root, line: 0 }]
+  for index, written in statements {
+    invariant open.size == depth(statements, index) + 1
+    invariant are_places_kept(statements, index, open, group_tree.places)
+    invariant has_group_paths(statements, index, group_tree.places)
+
+    line = index + 1
+    match written {
+      :open_group(prefix) => {
+        outer = open[open.size - 1]
+        proof extends_group_path(statements, outer.line, line, prefix)
+        place = group_tree.add(outer.place, prefix.map(part => part.segment), line)
+        open.push(OpenPlace { place, line })
+      }
+      :close_group => _ = open.pop()
+      else => {}
+    }
   }
 
-  proof checks_are_kept(statements, routes, groups)
-  Source { groups, group_tree: paths, steps, routes }
+  group_tree
 }
 
 // Whether a path ends in a path parameter once these parts are added. Fails if a part follows one.

@@ -5,7 +5,7 @@ import ./group_tree { GroupTree }
 import ./pattern { is_open }
 import ./plan { Call, checks_on }
 import ./router { Router }
-import ./source { Check, Parameter, Route, Step, Word }
+import ./source { Check, Parameter, Route, Step, Word, needs_group_tree }
 import ./tree
 
 // The part that's the same for every routes file.
@@ -43,8 +43,8 @@ fn Subtree.indent(self) -> Text { "    ".repeat(@level) }
 
 pub fn module_for(program: Program) -> Text {
   var code = runtime.utf8_lossy()
-  if program.router.routes.any(route => is_open(route.pattern)) {
-    write_groups(edit code, program.router.group_tree)
+  if needs_group_tree(program.router.routes) {
+    write_group_tree(edit code, program.router.group_tree)
   }
 
   write_tree(edit code, program.router)
@@ -62,9 +62,9 @@ pub fn module_for(program: Program) -> Text {
 }
 
 // The table that the runtime's _is_kept searches, with a row for each place.
-fn write_groups(edit code: Text, groups: GroupTree) {
+fn write_group_tree(edit code: Text, group_tree: GroupTree) {
   code.add("\n\n_GROUP_TREE = [\n")
-  for place in groups.places {
+  for place in group_tree.places {
     var literals = List<Text>(), parameters = List<Text>()
     for segment, child in place.branches {
       match segment {

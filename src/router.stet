@@ -1,5 +1,5 @@
 // Decides which route a request reaches. The path is chosen first, and only then the method.
-import ./group_tree { GroupTree }
+import ./group_tree { GroupTree, keeps, starts_with }
 import ./matcher { Matcher, Tie }
 import ./pattern { Segment, beats, intersection, is_open, matches }
 import ./source { Problem, Rejected, Route }
@@ -51,9 +51,9 @@ pub spec fn has_route(routes: [Route], method: Str, pattern: [Segment]) -> Bool 
 }
 
 // Whether a group keeps the path from this pattern's path parameter.
-pub spec fn is_kept(path: [Text], pattern: [Segment], groups: GroupTree) -> Bool {
-  is_open(pattern) and any place in groups.places {
-    place.line is not none and group_tree.keeps(place.path, path, pattern.size - 1)
+pub spec fn is_kept(path: [Text], pattern: [Segment], group_tree: GroupTree) -> Bool {
+  is_open(pattern) and any place in group_tree.places {
+    place.line is not none and keeps(place.path, path, pattern.size - 1)
   }
 }
 
@@ -63,9 +63,9 @@ spec fn is_spelled_out(path: [Text], pattern: [Segment]) -> Bool {
 }
 
 // Fails if two routes are the same, or tie.
-pub fn Router.new(routes: [Route], groups: GroupTree) -> Router {
+pub fn Router.new(routes: [Route], group_tree: GroupTree) -> Router {
   claim if succeeds {
-    result.routes == routes and identical(result.group_tree, groups)
+    result.routes == routes and identical(result.group_tree, group_tree)
   }
 
   var tree = Tree.new(), methods = List<Methods>(), problems = List<Problem>()
@@ -86,7 +86,7 @@ pub fn Router.new(routes: [Route], groups: GroupTree) -> Router {
   }
 
   if not problems.is_empty() { fail Rejected { problems } }
-  Router { routes, matcher, methods, group_tree: groups }
+  Router { routes, matcher, methods, group_tree }
 }
 
 fn duplicate(route: Route, earlier: Route) -> Problem {
@@ -190,7 +190,7 @@ pub fn Router.dispatch(self, method: Str, path: [Text]) -> Outcome {
   // At or under a group's path, no path parameter takes one of that path's literals.
   claim if result is :found(at) {
     every group in @group_tree.places {
-      if group.line is not none and group_tree.starts_with(path, group.path) {
+      if group.line is not none and starts_with(path, group.path) {
         every i, segment in group.path {
           if segment is :literal(_) {
             @routes[at].pattern.last() is not some(:parameter(:path))

@@ -1,11 +1,11 @@
 // What a routes file says, with each route's enclosing groups already worked out.
 import ./group_tree { GroupTree }
-import ./pattern { Kind, Pattern }
+import ./pattern { Kind, Pattern, is_open }
 
 // Group 0 is the whole file.
 pub data Source {
   groups: List<Group>,
-  group_tree: GroupTree,  // Left empty if the file has no path parameter.
+  group_tree: GroupTree,  // Left empty unless the routes need it.
   steps: List<Step>,
   routes: List<Route>,
 }
@@ -44,6 +44,9 @@ pub data Parameter { name: Text, kind: Kind, position: Size }
 // Something to tell the file's author about one of its lines.
 pub data Problem { line: Int, message: Text }
 pub data Rejected { problems: List<Problem> }
+
+// A group only keeps its path from a route's path parameter, so other files don't pay for the tree.
+pub fn needs_group_tree(routes: [Route]) -> Bool { routes.any(route => is_open(route.pattern)) }
 
 // The parameter's value, in a path that its route matches.
 pub fn Parameter.value_in(self, path: [Text]) -> Text {

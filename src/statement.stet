@@ -48,14 +48,6 @@ pub fn read_all(text: Str) -> List<Statement> {
   List.filled_by(lines.size, at => read_line(lines[at], at + 1) catch e { :malformed(e.message) })
 }
 
-pub fn Statement.has_path_parameter(self) -> Bool {
-  match self {
-    :open_group(parts) | :route(RouteLine { parts, .. }) =>
-      parts.any(part => part.segment is :parameter(:path))
-    else => false
-  }
-}
-
 fn read_line(written: Str, line: Int) -> Statement {
   (code, comment) = written.cut('#')
   refuse_control_characters(code, comment else "")

@@ -171,20 +171,20 @@ spec fn are_prefixes_kept(statements: [Statement], count: Int, open: [OpenGroup]
   }
 }
 
-spec fn are_places_kept(statements: [Statement], open: [OpenGroup], places: [Place]) -> Bool {
-  every group in open {
-    group.place < places.size and places[group.place].path == group_path(statements, group.line)
+// Each open place is where the whole path of the group that's open at its level ends.
+spec fn are_places_kept(
+  statements: [Statement],
+  count: Int,
+  open: [OpenPlace],
+  places: [Place],
+) -> Bool {
+  every level, group in open {
+    0 <= group.line <= count
+      and depth(statements, group.line) == level
+      and covers(statements, group.line, count)
+      and group.place < places.size
+      and places[group.place].path == group_path(statements, group.line)
   }
-}
-
-proof fn prefix_is_written(statements: [Statement], count: Int, line: Int) {
-  claim (every part in prefix_for(statements, count, line) {
-    part.segment is not :parameter(:path)
-  }) or any written in statements { written.has_path_parameter() }
-
-  decreases max(count, 0)
-
-  if count > 0 { prefix_is_written(statements, count - 1, line) }
 }
 
 // The groups that are open at `from` stay open as far as `to`.
@@ -221,4 +221,16 @@ proof fn spells_prefix(statements: [Statement], count: Int, open: [OpenGroup]) {
 
   prefix_returns(statements, count, open[open.size - 1].line, count)
   if statements[count] is not :close_group { prefix_stays(statements, count, count, count + 1) }
+}
+
+// A group's whole path is that of the group around it, and then its own.
+proof fn extends_group_path(statements: [Statement], outer_line: Int, line: Int, prefix: [Part]) {
+  require 0 <= outer_line < line <= statements.size, covers(statements, outer_line, line - 1)
+  require depth(statements, outer_line) == depth(statements, line - 1)
+  require statements[line - 1] is :open_group(written) and written == prefix
+  claim group_path(statements, line)
+    == group_path(statements, outer_line) + prefix.map(part => part.segment)
+
+  prefix_returns(statements, line - 1, outer_line, line - 1)
+  prefix_stays(statements, line - 1, line - 1, line)
 }
