@@ -52,7 +52,9 @@ fn nest(statements: [Statement]) -> Source {
       :blank => {}
       :malformed(message) => fail Problem { line, message }
       :open_group(prefix) => {
-        is_complete = completes_path(open[open.size - 1].is_complete, prefix, line)
+        outer = open[open.size - 1]
+        refuse_part_after_path_parameter(prefix, outer.is_complete, line)
+        is_complete = outer.is_complete or prefix.any(part => part.is_path_parameter())
         open.push(OpenGroup { id: groups.size, prefix, line, is_complete })
         groups.push(Group {})
       }
@@ -114,8 +116,8 @@ fn group_tree_of(statements: [Statement]) -> GroupTree {
   group_tree
 }
 
-// Whether a path ends in a path parameter once these parts are added. Fails if a part follows one.
-fn completes_path(was_complete: Bool, parts: [Part], line: Int) -> Bool {
+// `was_complete` says whether the path that these parts are added to ends in a path parameter.
+fn refuse_part_after_path_parameter(parts: [Part], was_complete: Bool, line: Int) {
   claim if succeeds {
     every at in 1..parts.size { parts[at - 1].segment is not :parameter(:path) }
   }
@@ -127,15 +129,13 @@ fn completes_path(was_complete: Bool, parts: [Part], line: Int) -> Bool {
       fail Problem { line, message }
     }
 
-    is_complete = part.segment is :parameter(:path)
+    is_complete = part.is_path_parameter()
   }
-
-  is_complete
 }
 
 fn place_route(written: RouteLine, open: [OpenGroup], line: Int) -> Route {
   parts = open.flat_map(group => group.prefix) + written.parts
-  _ = completes_path(false, parts, line)
+  refuse_part_after_path_parameter(parts, was_complete: false, line: line)
   Route {
     method: written.method,
     path: "/" + parts.map(part => part.written).join("/"),

@@ -39,6 +39,8 @@ pub data RouteLine {
 // One segment of a path. Only a parameter has a name.
 pub data Part { written: Text, segment: Segment, name: Text = "" }
 
+pub fn Part.is_path_parameter(self) -> Bool { @segment is :parameter(:path) }
+
 // What's wrong with the line that's being read.
 type Mistake { message: Text }
 
