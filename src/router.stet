@@ -1,5 +1,9 @@
 // Decides which route a request reaches. The path is chosen first, and only then the method.
-import ./group_tree { GroupTree, keeps, starts_with }
+import ./group_tree { GroupTree, keeps }
+import ./harm {
+  fills_each_segment, gives_no_parameter_a_slash, leaves_no_segment_over, robs_no_group,
+  robs_no_route, spells_out,
+}
 import ./matcher { Matcher, Tie }
 import ./pattern { Segment, beats, intersection, is_open, matches }
 import ./source { Problem, Rejected, Route }
@@ -57,11 +61,6 @@ pub spec fn is_kept(path: [Text], pattern: [Segment], group_tree: GroupTree) -> 
   }
 }
 
-spec fn is_spelled_out(path: [Text], pattern: [Segment]) -> Bool {
-  pattern.size == path.size
-    and every i in 0..path.size { pattern[i] is :literal(word) and word == path[i] }
-}
-
 // Fails if two routes are the same, or tie.
 pub fn Router.new(routes: [Route], group_tree: GroupTree) -> Router {
   claim if succeeds {
@@ -110,96 +109,24 @@ fn describe_tie(tie: Tie, routes: [Route], methods: [Methods]) -> Problem {
 
 pub fn Router.dispatch(self, method: Str, path: [Text]) -> Outcome {
   claim (result is :not_found) == every route in @routes { not matches(route.pattern, path) }
-
-  // The route that's found has the method and the winning path, and no other route has both.
-  claim if result is :found(at) {
-    at < @routes.size
-      and @routes[at].method == method
-      and wins(@routes[at].pattern, @routes, path)
-      and not is_kept(path, @routes[at].pattern, @group_tree)
+  claim if result is :found(at) { @should_reach(at, method, path) }
+  claim every at in 0..@routes.size {
+    if @should_reach(at, method, path) { result == :found(at) }
   }
 
+  claim if result is :kept(id, _) { @is_kept_from_winner(id, path) }
+  claim if result is :wrong_method(id) { @winner_lacks_method(id, method, path) }
+
+  // These state the harms that harm.stet describes.
   claim every at, route in @routes {
-    if route.method == method and wins(route.pattern, @routes, path) {
-      result == :found(at) or is_kept(path, route.pattern, @group_tree)
-    }
+    if route.method == method and spells_out(route.pattern, path) { result == :found(at) }
   }
 
-  // A group only stops a request by keeping it from the winning path, whatever the method.
-  claim if result is :kept(id, _) {
-    id < @methods.size
-      and wins(@pattern(id), @routes, path)
-      and is_kept(path, @pattern(id), @group_tree)
-  }
-
-  // An unsupported method is reported against the winning path, which has no route for it.
-  claim if result is :wrong_method(id) {
-    id < @methods.size
-      and wins(@pattern(id), @routes, path)
-      and not has_route(@routes, method, @pattern(id))
-      and not is_kept(path, @pattern(id), @group_tree)
-  }
-
-  // These six state the harm without `matches` or `beats`, in case either has a slip. No other
-  // route can take a request that a route spells out in full.
-  claim every at, route in @routes {
-    if route.method == method and is_spelled_out(path, route.pattern) { result == :found(at) }
-  }
-
-  // A handler is never reached by a shorter path, another word, or an empty parameter.
-  claim if result is :found(at) {
-    @routes[at].pattern.size <= path.size and every i, segment in @routes[at].pattern {
-      if segment is :literal(word) { path[i] == word } else { path[i].size > 0 }
-    }
-  }
-
-  // No parameter of any type takes a segment with a slash, which a handler could read as a deeper
-  // path than the one that was routed.
-  claim if result is :found(at) {
-    every i, value in path {
-      if value.has('/') {
-        i < @routes[at].pattern.size and @routes[at].pattern[i] is :literal(_)
-      }
-    }
-  }
-
-  // Only a path parameter takes a longer path, and no segment that it takes is empty or has a
-  // slash.
-  claim if result is :found(at) {
-    if @routes[at].pattern.last() is some(:parameter(:path)) {
-      every i in @routes[at].pattern.size - 1..path.size {
-        path[i].size > 0 and not path[i].has('/')
-      }
-    } else {
-      @routes[at].pattern.size == path.size
-    }
-  }
-
-  // A parameter never takes a segment from a literal, in a route that's otherwise the same, unless
-  // that route stops short of the segments that a path parameter goes on to take.
-  claim if result is :found(at) {
-    every other in @routes {
-      every i, segment in @routes[at].pattern {
-        if segment is :parameter(_) and (i + 1 < @routes[at].pattern.size or i + 1 == path.size) {
-          other.pattern != @routes[at].pattern.with_item_at(i, :literal(path[i]))
-        }
-      }
-    }
-  }
-
-  // At or under a group's path, no path parameter takes one of that path's literals.
-  claim if result is :found(at) {
-    every group in @group_tree.places {
-      if group.line is not none and starts_with(path, group.path) {
-        every i, segment in group.path {
-          if segment is :literal(_) {
-            @routes[at].pattern.last() is not some(:parameter(:path))
-              or i < @routes[at].pattern.size - 1
-          }
-        }
-      }
-    }
-  }
+  claim if result is :found(at) { fills_each_segment(@routes[at].pattern, path) }
+  claim if result is :found(at) { leaves_no_segment_over(@routes[at].pattern, path) }
+  claim if result is :found(at) { gives_no_parameter_a_slash(@routes[at].pattern, path) }
+  claim if result is :found(at) { robs_no_route(@routes[at].pattern, path, @routes) }
+  claim if result is :found(at) { robs_no_group(@routes[at].pattern, path, @group_tree) }
 
   id = @matcher.winner(path) else return :not_found
   winner = @matcher.tree.patterns[id]
@@ -209,6 +136,29 @@ pub fn Router.dispatch(self, method: Str, path: [Text]) -> Outcome {
 
   at = @methods[id].get(method) else return :wrong_method(id)
   :found(at)
+}
+
+// The route has the request's method and the winning path, and no group keeps the path from it.
+spec fn Router.should_reach(self, at: Int, method: Str, path: [Text]) -> Bool {
+  0 <= at < @routes.size
+    and @routes[at].method == method
+    and wins(@routes[at].pattern, @routes, path)
+    and not is_kept(path, @routes[at].pattern, @group_tree)
+}
+
+// A group only stops a request by keeping it from the winning path, whatever the method.
+spec fn Router.is_kept_from_winner(self, id: Size, path: [Text]) -> Bool {
+  id < @methods.size
+    and wins(@pattern(id), @routes, path)
+    and is_kept(path, @pattern(id), @group_tree)
+}
+
+// An unsupported method is reported against the winning path, which has no route for it.
+spec fn Router.winner_lacks_method(self, id: Size, method: Str, path: [Text]) -> Bool {
+  id < @methods.size
+    and wins(@pattern(id), @routes, path)
+    and not has_route(@routes, method, @pattern(id))
+    and not is_kept(path, @pattern(id), @group_tree)
 }
 
 pub spec fn Router.pattern(self, id: Int) -> [Segment] {
