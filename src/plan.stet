@@ -147,6 +147,14 @@ spec fn puts_checks_first(plan: [Call], checks: [Check], route: Route, steps: [S
   every rank in 0..checks.size { runs_in_turn(rank, plan, checks, route, steps) }
 }
 
+// puts_checks_first says this too, but of all_checks, which is put together as checks_on's list is.
+// This guards against a slip that the two share, such as leaving out the route's own checks.
+spec fn runs_every_check(plan: [Call], route: Route, groups: [Group], steps: [Step]) -> Bool {
+  (every check in route.checks { runs(check, steps, plan) }) and every group in route.groups {
+    group < groups.size and every check in groups[group].checks { runs(check, steps, plan) }
+  }
+}
+
 // The steps are in order and get no forged value, the handler gets all that it needs, no check is
 // left out or put off, and nothing else runs.
 pub spec fn prepares(plan: [Call], route: Route, groups: [Group], steps: [Step]) -> Bool {
@@ -155,18 +163,12 @@ pub spec fn prepares(plan: [Call], route: Route, groups: [Group], steps: [Step])
     and puts_checks_first(plan, all_checks(route, groups), route, steps)
     and has_no_spare_step(plan, all_checks(route, groups), route, steps)
     and (every need in route.needs { is_available(need, route, steps, plan, plan.size) })
-    and (every check in route.checks { runs(check, steps, plan) })
-    and every group in route.groups {
-      group < groups.size and every check in groups[group].checks { runs(check, steps, plan) }
-    }
+    and runs_every_check(plan, route, groups, steps)
 }
 
 pub fn checks_on(route: Route, groups: [Group]) -> List<Check> {
   claim result == all_checks(route, groups)
-  claim every check in route.checks { result.has(check) }
-  claim every group in route.groups {
-    group < groups.size and every check in groups[group].checks { result.has(check) }
-  }
+  claim every group in route.groups { group < groups.size }  // all_checks would skip any other.
 
   var checks = List<Check>()
   for group in route.groups { checks.extend(groups[group].checks) }
@@ -187,7 +189,6 @@ fn schedule_checks(checks: [Check], route: Route, catalog: Catalog) -> Set<Call>
   claim if succeeds {
     is_in_order(result.keys(), route, steps)
       and puts_checks_first(result.keys(), checks, route, steps)
-      and (every check in checks { runs(check, steps, result.keys()) })
       and every call in result {
         any check in checks { is_for_check(call, check, route, steps) }
       }
