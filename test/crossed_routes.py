@@ -4,10 +4,10 @@
 Each file has every combination of some filters, each a parameter or a literal, or all but one.
 """
 import itertools
-import os
 import random
 import resource
-import subprocess
+
+from harness import routec
 
 NO_KEY = "00000000-0000-0000-0000-000000000000"
 
@@ -49,17 +49,16 @@ def time_for(count, shape, order, is_complete):
         masks.remove(missing)
         ties = tied_lines(masks, missing)
 
-    with open("app.routes", "w") as file:
-        for mask in masks:
-            parts = [
-                literal if mask >> n & 1 else f"{{f{n}:{kind}}}"
-                for n, (kind, literal) in enumerate(filters)
-            ]
-            file.write(f"GET /cars/{'/'.join(parts)}{end} -> search\n")
+    routes = ""
+    for mask in masks:
+        parts = [
+            literal if mask >> n & 1 else f"{{f{n}:{kind}}}"
+            for n, (kind, literal) in enumerate(filters)
+        ]
+        routes += f"GET /cars/{'/'.join(parts)}{end} -> search\n"
 
     started = processor_time()
-    arguments = [os.environ["PROGRAM"], "list", "app.routes"]
-    listing = subprocess.run(arguments, capture_output=True, text=True, timeout=120)
+    listing = routec("list", routes, timeout=120)
     assert [int(error.split(":")[1]) for error in listing.stderr.splitlines()] == ties, listing
     assert (listing.returncode, listing.stdout.count("\n")) == ((1, 0) if ties else (0, len(masks)))
     return processor_time() - started

@@ -1,21 +1,19 @@
 #!/usr/bin/env python3
 """Runs files that are far wider or deeper than a real app's through each of $PROGRAM's commands."""
 import itertools
-import os
-import subprocess
 import time
+
+from harness import output_of
 
 
 def run(name, lines, request, handler, step_count, seconds=120):
-    with open("app.routes", "w") as file:
-        file.write("\n".join(lines))
-    for command in (["list"], ["code"], ["trace", *request.split()]):
+    routes = "\n".join(lines)
+    for command, *arguments in (["list"], ["code"], ["trace", *request.split()]):
         started = time.monotonic()
-        arguments = [os.environ["PROGRAM"], command[0], "app.routes", *command[1:]]
-        output = subprocess.check_output(arguments, text=True, timeout=seconds)
-        print(f"{name}, {command[0]}: {time.monotonic() - started:.2f} s, {len(output)} characters")
-        assert handler in output, (name, command[0])
-        assert len(output) < 20 * os.path.getsize("app.routes"), (name, command[0])
+        output = output_of(command, routes, *arguments, timeout=seconds)
+        print(f"{name}, {command}: {time.monotonic() - started:.2f} s, {len(output)} characters")
+        assert handler in output, (name, command)
+        assert len(output) < 20 * len(routes), (name, command)
     assert output.split("\n")[0].endswith(f" -> {handler}"), name
     assert output.count("\n  step ") == step_count, name
 
@@ -67,8 +65,7 @@ run("50,000 path parameters", files, "GET /things24999/7/a/b", "attachment24999"
 # Finding the group that keeps a path doesn't go through all the groups.
 requests = "".join(f"GET /things{n}/typo\nGET /other{n}/page\n" for n in range(25_000))
 started = time.monotonic()
-arguments = [os.environ["PROGRAM"], "trace", "app.routes"]
-output = subprocess.check_output(arguments, input=requests, text=True, timeout=120)
+output = output_of("trace", "\n".join(files), stdin=requests, timeout=120)
 print(f"50,000 requests for the fallback page: {time.monotonic() - started:.2f} s")
 assert output.count(" keeps this path\n") == output.count(" -> fallback\n") == 25_000
 

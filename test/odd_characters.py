@@ -2,21 +2,14 @@
 """Gives $PROGRAM every Unicode character, and checks that what a person sees is what it acts on."""
 import ast
 import itertools
-import os
 import re
-import subprocess
 import unicodedata
 from types import SimpleNamespace
 from urllib.parse import quote
 
+from harness import printed_module, routec, routing_errors
+
 CHARACTERS = [chr(code) for code in range(0x110000) if not 0xD800 <= code <= 0xDFFF]
-
-
-def routec(command, routes, *request, stdin=""):
-    with open("app.routes", "wb") as file:
-        file.write(routes.encode())
-    arguments = [os.environ["PROGRAM"], command, "app.routes", "--", *request]
-    return subprocess.run(arguments, input=stdin, capture_output=True, encoding="utf-8")
 
 
 def can_hide_a_check(char):
@@ -41,16 +34,15 @@ assert (listing.stdout, listing.stderr) == ("GET  /  admin -> panel\n", ""), lis
 
 # A method and a path that are given as arguments get one trace, with the printed code's answer.
 ROUTES = "GET /me -> show_me\nGET /{name:text} -> show_user\nGET /n/{id:int} -> show_number"
-module = {}
-exec(routec("code", ROUTES).stdout, module)
+module = printed_module(ROUTES)
 
 
 def answer_to(method, target):
     names = ["show_me", "show_user", "show_number"]
     app = SimpleNamespace(**{name: lambda _, name=name: name for name in names})
     try:
-        return module["dispatch"](app, method, target)
-    except (module["MalformedPath"], module["UnknownPath"], module["UnsupportedMethod"]) as error:
+        return module.dispatch(app, method, target)
+    except routing_errors(module) as error:
         return str(error.status)
 
 

@@ -1,23 +1,17 @@
 #!/usr/bin/env python3
 """Runs the code that $PROGRAM prints, on cases that are written by hand."""
-import ast
 import builtins
 import collections
 import keyword
-import os
-import subprocess
 import warnings
 from types import SimpleNamespace
 from uuid import UUID
 
+from harness import printed_module
+
 
 def compiled(routes):
-    with open("app.routes", "w", encoding="utf-8") as file:
-        file.write(routes)
-    code, module = subprocess.check_output([os.environ["PROGRAM"], "code", "app.routes"]), {}
-    ast.parse(code, feature_version=(3, 8))  # The oldest Python that README.md promises.
-    exec(code, module)
-    return module["dispatch"]
+    return printed_module(routes).dispatch
 
 
 def failure_of(dispatch, app, method, target):

@@ -4,12 +4,11 @@
 Both are also held to README.md's rules, by the model in app_model.py.
 """
 import collections
-import os
 import random
-import subprocess
 from ast import literal_eval
 
 from app_model import METHODS, TYPES, App, Faulty, given, parameters, segments_of, verdict, winners
+from harness import output_of, printed_module, routec, routing_errors
 
 KEY = "123e4567-e89b-12d3-a456-426614174000"
 VALUES = ["a", "b", "1", "2", KEY, "other"]
@@ -55,16 +54,9 @@ class Recorder:
         return function
 
 
-def routec(command, stdin=""):
-    arguments = [os.environ["PROGRAM"], command, "app.routes"]
-    return subprocess.run(arguments, input=stdin, capture_output=True, encoding="utf-8")
-
-
 def errors_in(text):
-    """Writes the file, and returns its errors about paths, and the rest."""
-    with open("app.routes", "w") as file:
-        file.write(text)
-    code = routec("code")
+    """The file's errors about paths, and the rest."""
+    code = routec("code", text)
     errors = [line for line in code.stderr.splitlines() if ": error: " in line]
     assert (code.returncode, bool(code.stdout)) == ((1, False) if errors else (0, True)), code
     clashes = [e for e in errors if " ties with " in e or " matches the same requests " in e]
@@ -96,7 +88,7 @@ def accepted_routes(app):
 
 
 def compare_listing(app, routes):
-    listing, plans = routec("list"), [app.plan(route) for route in routes]
+    listing, plans = routec("list", app.text(routes)), [app.plan(route) for route in routes]
     for row, route, plan in zip(listing.stdout.splitlines(), routes, plans, strict=True):
         names = " -> ".join(call.title() for call in plan + [route])
         assert row.split(maxsplit=2) == [route.method, route.path(), names], row
@@ -174,7 +166,7 @@ def compare_empty_answers(app, route, module, target):
         answer = values[0] if is_single else tuple(values)
         functions = Recorder(app, answers={step.name: answer})
         try:
-            outcome = module["dispatch"](functions, route.method, target, REQUEST)
+            outcome = module.dispatch(functions, route.method, target, REQUEST)
         except TypeError:
             outcome = TypeError
 
@@ -197,8 +189,8 @@ def compare(app, routes, module, method, target, trace):
 
     functions = Recorder(app)
     try:
-        handler = module["dispatch"](functions, method, target, REQUEST)
-    except (module["MalformedPath"], module["UnknownPath"], module["UnsupportedMethod"]) as error:
+        handler = module.dispatch(functions, method, target, REQUEST)
+    except routing_errors(module) as error:
         assert said.startswith(f"{error.status} ") and not functions.calls, (trace, error)
         if error.status == 405:
             assert said.endswith(f"(allowed: {', '.join(error.allowed)})"), (trace, error)
@@ -225,7 +217,7 @@ def compare(app, routes, module, method, target, trace):
     last = app.rng.randrange(len(names))
     functions = Recorder(app, refuser=calls[last])
     try:
-        module["dispatch"](functions, method, target, REQUEST)
+        module.dispatch(functions, method, target, REQUEST)
     except Refused:
         assert functions.calls == calls[: last + 1], trace
     else:
@@ -243,13 +235,12 @@ def compare(app, routes, module, method, target, trace):
 def try_app(app, compare):
     routes = accepted_routes(app)
     compare_listing(app, routes)
-    module = {}
-    exec(routec("code").stdout, module)
+    module = printed_module(app.text(routes))
     requests = [draw_request(app.rng) for _ in range(400)]
     requests += [draw_near_request(app.rng, route) for route in routes * 15]
-    traces = routec("trace", "".join(f"{method} {target}\n" for method, target in requests))
-    assert traces.returncode == 0, traces.stderr
-    for (method, target), trace in zip(requests, traces.stdout.split("\n\n"), strict=True):
+    lines = "".join(f"{method} {target}\n" for method, target in requests)
+    traces = output_of("trace", app.text(routes), stdin=lines).split("\n\n")
+    for (method, target), trace in zip(requests, traces, strict=True):
         seen[compare(app, routes, module, method, target, trace)] += 1
     compare_forged_values(app, routes)
     for _ in range(3):
