@@ -1,10 +1,10 @@
 #!/usr/bin/env python3
-"""Does as random_apps.py does, on apps with path parameters, and compares the rows about routes."""
+"""Compares $PROGRAM with the model, rows about routes included, on apps with path parameters."""
 import re
 from ast import literal_eval
 
+from app_comparison import compare, seen, try_apps
 from app_model import fits, is_rest, keepers, literals, segments_of, stretched, winners
-from random_apps import compare, seen, try_apps
 
 TYPE_NAMES = {"int": "an int", "uuid": "a lower-case uuid", "text": "non-empty text"}
 TYPE_NAMES["path"] = "a path segment"

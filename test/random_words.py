@@ -1,6 +1,6 @@
 #!/usr/bin/env python3
-"""Does as random_apps.py does, on apps in which some steps take a word."""
-from random_apps import compare, seen, try_apps
+"""Compares $PROGRAM with the model, on random apps in which some steps take a word."""
+from app_comparison import compare, seen, try_apps
 
 
 def compare_words(app, routes, module, method, target, trace):
