@@ -32,3 +32,12 @@ def printed_module(routes):
 
 def routing_errors(module):
     return module.MalformedPath, module.UnknownPath, module.UnsupportedMethod
+
+
+def run_tests(names):
+    """Calls each function whose name starts with test_. A script passes its `globals()`."""
+    tests = [value for name, value in names.items() if name.startswith("test_")]
+    assert tests, "the script has no tests"
+    for test in tests:
+        print(test.__name__, flush=True)
+        test()
