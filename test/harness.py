@@ -34,6 +34,21 @@ def routing_errors(module):
     return module.MalformedPath, module.UnknownPath, module.UnsupportedMethod
 
 
+class NamingApp:
+    """An app in which each handler returns its own name."""
+
+    def __getattr__(self, name):
+        return lambda *_: name
+
+
+def answer_of(module, method, target):
+    """The handler that the printed code reaches, or else the status, as a trace would give it."""
+    try:
+        return module.dispatch(NamingApp(), method, target)
+    except routing_errors(module) as error:
+        return str(error.status)
+
+
 def run_tests(names):
     """Calls each function whose name starts with test_. A script passes its `globals()`."""
     tests = [value for name, value in names.items() if name.startswith("test_")]
