@@ -1,17 +1,72 @@
 # routec
 
-Compiles nested web routes into one segment-matching tree, and a straight sequence of steps for
-each endpoint, so that you can see which handler and checks a request will reach.
+routec is a command-line compiler for a web app's routes. It's for when you can no longer tell which
+handler and which checks a request will reach. You write nested groups of routes in one file, with
+the steps that prepare a request, such as signing in. routec rejects a file that's ambiguous, works
+out each endpoint's steps in advance, and prints Python code that dispatches requests. It can also
+list the endpoints, and trace a sample request.
 
-    stet build                                 # writes the program to tmp/main
+The choice of a route and the order of its steps are proved. Reading the file and the printed Python
+are only tested, as [the last section](#whats-proved-and-what-isnt) explains. Before you rely on a
+check, read [what can get past one](#what-can-get-past-a-check).
 
-    tmp/main list examples/projects.routes                  # each endpoint's steps and handler
-    tmp/main code examples/projects.routes > tmp/routes.py  # the dispatch code, in Python
-    tmp/main trace examples/projects.routes GET /api/users/me
-    tmp/main trace examples/projects.routes < examples/projects.requests
+## A first example
+
+Run `stet build` in this folder, which writes the program to `tmp/main`. Then save these routes as
+`tmp/app.routes`:
+
+    step sign_in provides user
+
+    group /projects {
+      check sign_in
+      GET /{id:int} -> show_project  needs user, id
+    }
+
+Save this as `tmp/app.py`. It has a function for the step and one for the handler, and then
+dispatches three requests:
+
+    import sys
+    from routes import UnknownPath, dispatch
+
+    def sign_in(request):
+        if "user" not in request:
+            raise PermissionError("sign in first")
+        return request["user"]
+
+    def show_project(request, user, id):
+        return f"project {id}, for {user}"
+
+    app = sys.modules[__name__]
+    print(dispatch(app, "GET", "/projects/7", {"user": "ann"}))
+
+    try:
+        dispatch(app, "GET", "/projects/7", {})
+    except PermissionError as error:
+        print(error)
+
+    try:
+        dispatch(app, "GET", "/projects/seven", {"user": "ann"})
+    except UnknownPath as error:
+        print(error.status)
+
+Now compile the routes to `tmp/routes.py`, and run the app:
+
+    $ tmp/main code tmp/app.routes > tmp/routes.py
+    $ python3 tmp/app.py
+    project 7, for ann
+    sign in first
+    404
+
+## The commands
+
+- `code FILE` prints the dispatch code.
+- `list FILE` prints each endpoint, with its steps and its handler.
+- `trace FILE METHOD PATH` shows where a request goes, and why. If you leave the request out, it
+  traces each line of its input, such as those in examples/projects.requests.
 
 A trace ends in a handler, `404 unknown path`, `405 unsupported method` or `400 malformed path`:
 
+    $ tmp/main trace examples/projects.routes GET /api/users/me
     GET /api/users/me -> show_me
       matches  /api/users/me           line 17
       beats    /api/users/{name:text}  line 18: a literal beats a parameter
@@ -40,9 +95,10 @@ a wrong command line or unreadable input, and 3 if output was lost.
       DELETE / -> delete_project  needs project  check require_owner
     }
 
-- **Groups** nest, and add their path, if they have one, to the routes inside. A `check` names steps
-  that run for every route in its group, above or below it. At the top, it covers the whole file.
-  A `check` line with no route to cover, at any depth, is an error. An empty group is fine.
+- **Groups** nest, and add their path, if they have one, to the routes inside. Inside a group, `/`
+  is the group's own path. A `check` names steps that run for every route in its group, above or
+  below it. At the top, it covers the whole file. A `check` line with no route to cover, at any
+  depth, is an error. An empty group is fine.
 - **Parameters** fill a whole segment: `{id:int}` (64 bits, with no `+` or leading zeros),
   `{key:uuid}` (lower-case) or `{name:text}` (not empty, and with no slash once it's decoded).
   `{file:path}` takes the rest. So `/files/private%2Ftax.pdf` misses `/files/{name:text}`, and only
