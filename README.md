@@ -103,8 +103,7 @@ a wrong command line or unreadable input, and 3 if output was lost.
   `{key:uuid}` (lower-case) or `{name:text}` (not empty, and with no slash once it's decoded).
   `{file:path}` takes the rest. So `/files/private%2Ftax.pdf` misses `/files/{name:text}`, and only
   a literal that's written with `%2F` matches such a segment. A request gets 400 if a decoded
-  segment, cut at its slashes, has a `.` or `..` piece. But **a value still isn't a safe file
-  name,** since it can hold backslashes and control characters.
+  segment, cut at its slashes, has a `.` or `..` piece.
 - **Each need** comes from a parameter of that name, or from one step. A step that's declared in a
   group is only available there, so two groups can provide `user` in different ways.
 - **Order.** Checks run from the outermost group inward, then the route's own, and then whatever else
@@ -125,9 +124,6 @@ parameter. If you mean a step there to get it too, rename the parameter, and let
       step named_user  needs name  provides user
       GET / -> show_profile  needs profile  # from a step that needs user
     }
-
-This has a limit: **a step may still take a parameter that no step provides,** and that may be a
-slip too. Delete `sign_in`, or misspell what it provides, and a check gets `user` from the URL.
 
 ### One step for many permissions
 
@@ -173,7 +169,8 @@ path may end in one, and its routes are then written `/`.
 - **Who wins.** Literals decide first. Between routes with their literals in the same places, one
   without a path parameter wins, or else the one whose path parameter starts later. Any others that
   share a request tie, such as `/static/{file:path}` and `/{lang:text}/about`, until a single third
-  route covers all that they share and beats both.
+  route covers all that they share and beats both. Several that only cover it between them won't do,
+  so a file can be rejected though each request would have one winner.
 - **A group keeps its paths.** If a request is at or under a group's whole path, and the winner's
   path parameter would take one of that path's literals, it gets 404 whatever its method. Nothing
   runs, and no other route is tried. Any group counts, even an empty one. To serve such paths, write
@@ -185,31 +182,25 @@ So the fallback page doesn't answer a mistyped call:
       stops    /{page:path}            line 2: the group on line 5 keeps this path
       misses   /api/projects/{id:int}  line 6: "seven" isn't an int
 
-There are three limits:
-- **A path value can still hold backslashes and control characters.** It never starts with a slash,
-  and has no empty, `.` or `..` piece, but `..%5Csecret` arrives as `..\secret`.
-- **A group doesn't keep its path in other capitals.** `/files/PRIVATE/tax.pdf` isn't under a
-  checked `group /files/private`, so an open `/files/{name:path}` gets `PRIVATE/tax.pdf`. On a disk
-  that ignores case, that names the guarded file.
-- **A group doesn't keep a path that misses its types.** `group /files/by_id/{id:int}` keeps
-  `/files/by_id/7/a` from `/files/{name:path}`, but not `/files/by_id/seven/a` or
-  `/files/by_id/07/a`. To keep those too, put it inside a `group /files/by_id`.
-
 ## The printed code
 
-It needs only Python 3.8 or later. Call `dispatch(app, method, target, request)`, where `target` is
-the path as it was sent, still percent-encoded. It returns what the handler does, or raises
-`MalformedPath`, `UnknownPath` or `UnsupportedMethod`, each with a `status`. The last has `allowed`.
+The printed code needs only Python 3.8 or later. Call `dispatch(app, method, target, request)`,
+where `target` is the path as it was sent, still percent-encoded, and `request` is whatever you want
+your functions to get. It returns what the handler does, or raises `MalformedPath`, `UnknownPath` or
+`UnsupportedMethod`, each with a `status`. The last has `allowed`.
 
 `app` is your module, with a plain function for each step and handler, such as
 `load_project(request, id)`. A step returns what it provides, as a tuple if there are several
 values. **To refuse a request, it raises an exception.** A name that's a Python keyword gets a
 trailing underscore, and so does one like `class_`, which would then clash.
 
+What a step returns is checked on every call. It has to be None if the step provides nothing, a
+tuple if it provides several values, and never an awaitable or a generator. Otherwise TypeError is
+raised, and the handler doesn't run.
+
 If a check on the route, its own or a group's, names a step, and **any value that the step provides
 is None or False,** TypeError is raised and nothing more runs. That holds even if it runs early, for
-another step's need. So `("ann", None)` is refused from a step that provides two values. Any other
-value passes, such as `0`, `""` or a single value that's itself `(None,)`.
+another step's need. So `("ann", None)` is refused from a step that provides two values.
 
 None and False pass on a route that only needs the step's values. So to keep a value optional beside
 a check, have a step that isn't checked provide it. Here `team` may be None, and `user` may not:
@@ -218,6 +209,49 @@ a check, have a step that isn't checked provide it. Here `team` may be None, and
     step sign_in       needs account  provides user
 
     GET / -> page  needs user, team  check sign_in
+
+## Large files
+
+A file of 100,000 routes takes about a second, but three shapes of file take longer:
+- If thousands of literals stand where thousands of other routes have a parameter, the search for
+  ties is quadratic. 5,000 pages at both `/page` and `/{lang:text}/page` take 0.3 s, and 50,000 take
+  30 s or more.
+- It's quadratic too if nearly all routes cross. Every combination of 11 filters, each a parameter
+  or `all`, makes 2,048 routes and takes 2 s, and 12 filters take 8 s.
+- A path parameter at each of 1,000 depths of one path takes 5 s, and that grows as the cube.
+
+## What can get past a check
+
+routec doesn't warn of any of these, and the proofs don't rule them out.
+
+**A request can reach a route that has no check.**
+- **A check covers the routes that are written inside its group,** and not others with the same
+  prefix. `GET /admin/x`, just below the closing brace of a checked `group /admin`, runs no check,
+  and takes that path from the group's `GET /{page:text}`. `list` shows each route's steps.
+- **A group doesn't keep its path in other capitals.** `/files/PRIVATE/tax.pdf` isn't under a
+  checked `group /files/private`, so an open `/files/{name:path}` gets `PRIVATE/tax.pdf`. On a disk
+  that ignores case, that names the guarded file.
+- **A group doesn't keep a path that misses its types.** `group /files/by_id/{id:int}` keeps
+  `/files/by_id/7/a` from `/files/{name:path}`, but not `/files/by_id/seven/a` or
+  `/files/by_id/07/a`. To keep those too, put it inside a `group /files/by_id`. In the same way, a
+  segment with `%2F` misses a text parameter in a group's path.
+
+**The URL can supply a value that you trust.**
+- **A step may take a parameter that no step provides.** Delete `sign_in`, or misspell what it
+  provides, and a check on `/profiles/{user:text}` gets `user` from the URL.
+- **A handler may take a parameter that a step in another group provides.** Outside `sign_in`'s
+  group, `GET /edit/{user:text} -> edit needs user` gives `edit` whatever user the URL names.
+- **A text or path value isn't a safe file name.** It never starts with a slash, and has no empty,
+  `.` or `..` piece. But it can hold backslashes, colons and control characters, even NUL. So
+  `..%5Csecret` arrives as `..\secret`, and a path value can be `C:/x`. On Windows, either can leave
+  its folder.
+
+**A step can mean to refuse, and still let the handler run.**
+- **Only None and False count as a no from a check that provides values.** `0`, `""`, `[]` and a
+  single value that's itself `(None,)` all pass, and so does an exception that's returned and not
+  raised. Even None and False pass if the route only needs the step's values, and doesn't check it.
+- **A step under `@contextmanager` that provides one value counts as having run,** although its body
+  hasn't. An awaitable or a generator inside a tuple isn't noticed either.
 
 ## What's proved, and what isn't
 
@@ -254,8 +288,8 @@ These are proved for any file that's accepted:
   always gets one, from a check on the route, and provides nothing. No other step gets a word.
 
 These are only tested:
-- Reading the lines, including a check's word. Splitting and decoding a path, refusing its `.` and
-  `..` pieces, and what counts as an int or a uuid.
+- How the lines are read, including a check's word, how a path is split and decoded, that its `.`
+  and `..` pieces are refused, and what counts as an int or a uuid.
 - That a line which can't be read, such as a mistyped `check`, rejects the file and isn't skipped.
   The same goes for an unseen character, a group that's never closed, two parameters with one name
   in a route's path, and a segment after a path parameter in a group with no routes.
@@ -272,15 +306,9 @@ These are only tested:
   traces' rows about routes are compared with a model too. Another 250 have steps that take a word.
   Cases by hand cover odd methods and targets, Python's own names, and a path of 50,000 segments.
   The code is run on the Python at hand, and only its syntax is checked against 3.8's.
-- That the commands finish without a panic. 100,000 routes take about a second, unless thousands of
-  literals stand where thousands of other routes have a parameter. The search for ties is then
-  quadratic: 5,000 pages at both `/page` and `/{lang:text}/page` take 0.3 s, and 50,000 take 30 s.
-  It's quadratic too if nearly all routes cross: every combination of 11 filters, each a parameter
-  or `all`, makes 2,048 routes and takes 2 s, and 12 filters take 8 s.
-  A path parameter at each of 1,000 depths of one path takes 5 s, and that grows as the cube.
+- That the commands finish without a panic, even on large files.
 
-The printed code checks what each step returns, on every call. It has to be None if the step
-provides nothing, a tuple if it provides several values, and never an awaitable or a generator.
-Otherwise TypeError is raised, and the handler doesn't run. That none of a check's values is None or
-False is also checked on every call. But a tuple's members aren't otherwise judged, and **a step
-under `@contextmanager` that provides one value counts as having run,** although its body hasn't.
+That no handler runs after a check has provided None or False isn't proved. The printed code checks
+it on every call, with the rest of what a step returns.
+
+`stet prove` runs the proofs, and `stet test --scripts` runs the tests.
