@@ -75,8 +75,9 @@ A trace ends in a handler, `404 unknown path`, `405 unsupported method` or `400 
       step     session_user  provides user for show_me
       handler  show_me       gets user
 
-Its first line has the request as you typed it, but with each unseen character escaped, control
-characters included. So a pasted U+200B shows as `GET /hea\U0000200blth -> 404 unknown path`.
+Its first line has the request as you typed it, but with each unseen character escaped. Those are
+the ones that are invisible or unprintable, control characters included. So a pasted U+200B shows as
+`GET /hea\U0000200blth -> 404 unknown path`.
 
 The exit code is 0 even if a traced request is turned away. It's 1 if the routes are rejected, 2 for
 a wrong command line or unreadable input, and 3 if output was lost.
@@ -222,7 +223,7 @@ A file of 100,000 routes takes about a second, but three shapes of file take lon
 
 ## What can get past a check
 
-routec doesn't warn of any of these, and the proofs don't rule them out.
+routec accepts all of these, and the proofs don't rule them out.
 
 **A request can reach a route that has no check.**
 - **A check covers the routes that are written inside its group,** and not others with the same
